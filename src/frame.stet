@@ -1,0 +1,121 @@
+// The three directions that travel with the central ray, and how a reflection changes them.
+must not panic
+
+import vectors { Vec3 }
+import extra/space
+
+pub type Vector = Vec3<F64>
+
+pub type Direction = Vector where is_small(it) and (it.dot(it) - 1.0).abs() <= 1e-14
+
+fn is_small(v: Vector) -> Bool {
+  v.x.abs() <= 1.01 and v.y.abs() <= 1.01 and v.z.abs() <= 1.01
+}
+
+// Returns none for a vector that's zero or isn't finite.
+pub fn direction_of(v: Vector) -> Direction? {
+  // Dividing by the largest component first keeps the squares from overflowing or vanishing.
+  scaled = v / v.max_abs_component()
+  if not (0.5 <= scaled.dot(scaled) <= 4.0) { return none }
+  normalized(scaled)
+}
+
+fn normalized(v: Vector) -> Direction {
+  proved require 0.5 <= v.dot(v) <= 4.0
+
+  v / v.length()
+}
+
+// Returns the part of `v` that's perpendicular to `axis`.
+pub fn across(v: Vector, axis: Vector) -> Vector { v - axis * axis.dot(v) }
+
+fn reflection(normal: Vector) -> space.Mat3<F64> {
+  projection = space.Mat3 { x: normal * normal.x, y: normal * normal.y, z: normal * normal.z }
+  space.Mat3.identity<F64>() - projection * 2.0
+}
+
+fn bounced(v: Vector, normal: Vector) -> Vector { reflection(normal).apply(v) }
+
+pub type Frame {
+  pub readonly forward: Direction,
+  pub readonly up: Direction,
+  pub readonly right: Vector,
+}
+  claim every axis in [@forward, @up, @right] { (axis.length() - 1.0).abs() <= 1e-12 }
+  claim @forward.dot(@up).abs() <= 1e-12
+  claim @forward.dot(@right).abs() <= 1e-12
+  claim @up.dot(@right).abs() <= 1e-12
+
+// Whether `right` is on the right of someone who looks along `forward` with their head toward `up`.
+pub fn Frame.is_right_handed(self) -> Bool { @forward.cross(@up).dot(@right) > 0.0 }
+
+// Keeps `forward`, and turns `rough_up` just enough to be perpendicular to it.
+pub fn Frame.squared(forward: Direction, rough_up: Vector, is_right_handed: Bool) -> Frame {
+  proved require forward.dot(rough_up).abs() <= 0.1, (rough_up.dot(rough_up) - 1.0).abs() <= 0.001
+  claim result.is_right_handed() == is_right_handed
+
+  prove is_small(rough_up)
+  level = across(rough_up, forward)
+  prove forward.dot(level).abs() <= 1e-13
+  prove 0.5 <= level.dot(level) <= 2.0
+  up = normalized(level)
+  proof scaling_keeps_angle(forward, level, level.length())
+  proof cross_is_unit(forward, up)
+  proof cross_is_unit(up, forward)
+  right = if is_right_handed { forward.cross(up) } else { up.cross(forward) }
+  proof length_is_near_one(forward)
+  proof length_is_near_one(up)
+  proof length_is_near_one(right)
+  proof crosses_are_opposite(forward, up)
+  Frame { forward, up, right }
+}
+
+// Returns the frame after a mirror whose surface has this normal where the ray meets it. The frame
+// is squared again each time, so that rounding can't build up along a long path.
+pub fn Frame.reflected(self, normal: Direction) -> Frame {
+  claim result.is_right_handed() != @is_right_handed()
+
+  proof bouncing_keeps_dot(@forward, @forward, normal)
+  proof bouncing_keeps_dot(@up, @up, normal)
+  proof bouncing_keeps_dot(@forward, @up, normal)
+  forward = bounced(@forward, normal)
+  up = bounced(@up, normal)
+  proof normalizing_keeps_angle(forward, up)
+  Frame.squared(normalized(forward), up, not @is_right_handed())
+}
+
+proof fn bouncing_keeps_dot(a: Direction, b: Direction, normal: Direction) {
+  claim (bounced(a, normal).dot(bounced(b, normal)) - a.dot(b)).abs() <= 1e-6
+
+  prove (
+    bounced(a, normal).dot(bounced(b, normal))
+      - a.dot(b)
+      - 4.0 * a.dot(normal) * b.dot(normal) * (normal.dot(normal) - 1.0)
+  ).abs() <= 1e-9
+}
+
+proof fn normalizing_keeps_angle(a: Vector, b: Vector) {
+  require 0.9 <= a.dot(a) <= 1.1, b.dot(b) <= 1.1, a.dot(b).abs() <= 0.01
+  claim normalized(a).dot(b).abs() <= 0.1
+}
+
+proof fn length_is_near_one(v: Vector) {
+  require (v.dot(v) - 1.0).abs() <= 5e-13
+  claim (v.length() - 1.0).abs() <= 1e-12
+}
+
+proof fn scaling_keeps_angle(axis: Direction, v: Vector, length: F64) {
+  require v.dot(v) <= 2.0, 0.5 <= length <= 2.0, axis.dot(v).abs() <= 1e-13
+  claim axis.dot(v / length).abs() <= 5e-13
+}
+
+proof fn cross_is_unit(a: Direction, b: Direction) {
+  require a.dot(b).abs() <= 1e-12
+  claim (a.cross(b).dot(a.cross(b)) - 1.0).abs() <= 5e-13
+
+  prove (a.cross(b).dot(a.cross(b)) - (a.dot(a) * b.dot(b) - a.dot(b) * a.dot(b))).abs() <= 1e-13
+}
+
+proof fn crosses_are_opposite(a: Direction, b: Direction) {
+  claim (a.cross(b).dot(b.cross(a)) + a.cross(b).dot(a.cross(b))).abs() <= 1e-6
+}
