@@ -1,0 +1,90 @@
+// A round mirror, flat or spherical, and where a ray meets it. Lengths are in millimeters.
+import vectors { Vec3, vec3 }
+import extra/space
+import extra/space/shapes
+import ./frame { Direction, Vector }
+
+// A mirror has to be this far ahead, or rounding would decide whether the ray has passed it.
+const least_distance = 1e-6
+
+// Below this cosine of the angle of incidence, the ray only slides along the surface.
+const least_cosine = 1e-9
+
+pub data Mirror {
+  center: Vector,
+  facing: Direction,  // The normal at the center, on the side that reflects.
+  diameter: F64,
+  curvature: F64,  // One over the radius of curvature. It's positive for a concave mirror.
+}
+
+pub data Contact { point: Vector, normal: Direction, distance: F64 }
+
+pub type Miss =
+  | outside_rim(F64)  // The ray crosses the plane of the rim this far outside it.
+  | back
+  | never_reached
+
+// Azimuth turns from x toward y, and elevation rises toward z. Both are in degrees.
+pub fn facing_from_tilt(azimuth: F64, elevation: F64) -> Direction {
+  level = space.direction_from_degrees(azimuth % 360.0)
+  rise = space.direction_from_degrees(elevation % 360.0)
+  frame.direction_of(Vec3.of(level * rise.x, rise.y)) else panic("tilt angles are finite")
+}
+
+// Returns how far the surface stands in front of the center, at this distance from the axis.
+pub fn Mirror.sag(self, from_axis: F64) -> F64 {
+  sine = @curvature * from_axis
+  sine * from_axis / (1.0 + (1.0 - sine * sine).sqrt())
+}
+
+pub fn Mirror.rim_center(self) -> Vector { @center + @facing * @sag(@diameter / 2.0) }
+
+// Returns where a ray first touches the mirror, if that's on the side that reflects.
+pub fn Mirror.meet(self, origin: Vector, forward: Direction) -> Contact? {
+  contact = try @first_contact(origin, forward)
+  if contact.normal.dot(forward) < 0.0 { contact } else { none }
+}
+
+// Explains a ray for which `meet` found nothing.
+pub fn Mirror.why_missed(self, origin: Vector, forward: Direction) -> Miss {
+  if @first_contact(origin, forward) is not none { return :back }
+  if forward.dot(@facing).abs() < least_cosine { return :never_reached }
+
+  ray = shapes.Ray.new(origin, forward) else panic("a ray starts at a finite point")
+  distance = ray.intersect_plane(@rim_center(), @facing) else return :never_reached
+  excess = (ray.at(distance) - @rim_center()).length() - @diameter / 2.0
+  if excess > 0.0 { :outside_rim(excess) } else { :never_reached }
+}
+
+// Returns where a ray first touches either side of the mirror.
+//
+// Measured from the center, the surface is the points p with curvature * p·p = 2 * p·facing. Unlike
+// a sphere's usual equation, that stays accurate as the mirror flattens.
+fn Mirror.first_contact(self, origin: Vector, forward: Direction) -> Contact? {
+  // Solving from the ray's nearest point to the center keeps a long leg from costing precision.
+  to_nearest = (@center - origin).dot(forward)
+  nearest = origin - @center + forward * to_nearest
+
+  // At t beyond that point, curvature * t² - 2 * slope * t + gap = 0.
+  slope = forward.dot(@facing)
+  gap = @curvature * nearest.length_squared() - 2.0 * nearest.dot(@facing)
+  cosine_squared = slope * slope - @curvature * gap
+  if cosine_squared < least_cosine * least_cosine { return none }
+
+  sum = slope + cosine_squared.sqrt().copysign(slope)
+  roots: List<F64> = if @curvature == 0.0 { [gap / sum] } else { [gap / sum, sum / @curvature] }
+  t = try roots
+    .filter(root => to_nearest + root >= least_distance and @covers(nearest + forward * root))
+    .min_by(root => root)
+
+  offset = nearest + forward * t
+  normal =
+    frame.direction_of(@facing - offset * @curvature) else panic("the point is on the sphere")
+  Contact { point: @center + offset, normal, distance: to_nearest + t }
+}
+
+// Whether a point of the whole plane or sphere, measured from the center, is part of the mirror.
+fn Mirror.covers(self, offset: Vector) -> Bool {
+  is_on_near_half = @curvature * offset.dot(@facing) <= 1.0
+  is_on_near_half and frame.across(offset, @facing).length() <= @diameter / 2.0
+}
