@@ -1,6 +1,8 @@
 // Values and comparisons that several modules' tests share.
 import vectors { vec3 }
 import ./frame { Direction, Frame, Vector }
+import ./mirror { Mirror }
+import ./path { Beam, Trace }
 
 pub fn toward(x: F64, y: F64, z: F64) -> Direction {
   frame.direction_of(vec3(x, y, z)) else panic("a test's direction is zero")
@@ -19,3 +21,30 @@ pub fn along_x() -> Frame {
 pub data Heading { x: i8, y: i8, z: i8 } where x != 0 or y != 0 or z != 0
 
 pub fn Heading.direction(self) -> Direction { toward(F64(@x), F64(@y), F64(@z)) }
+
+// Starts at the origin.
+pub fn entering() -> Beam { Beam { position: vec3(0.0, 0.0, 0.0), frame: along_x() } }
+
+// A mirror that sends the beam off in a new direction.
+pub data Fold { to: Direction, curvature: F64 = 0.0, distance: F64 = 100.0 }
+
+pub fn fold(x: F64, y: F64, z: F64, curvature: F64 = 0.0, distance: F64 = 100.0) -> Fold {
+  Fold { to: toward(x, y, z), curvature, distance }
+}
+
+// Places and aims a mirror for each fold of the entering beam. It leaves out a fold that would
+// barely turn the beam, since no mirror does that.
+pub fn mirrors_for(folds: [Fold]) -> List<Mirror> {
+  var mirrors = List<Mirror>(), center = entering().position, forward = along_x().forward
+  for each_fold in folds {
+    if each_fold.to.dot(forward) > 0.9 { continue }
+    center = center + forward * each_fold.distance
+    facing = frame.direction_of(each_fold.to - forward) else panic("the beam turns")
+    mirrors.push(Mirror { center, facing, diameter: 25.4, curvature: each_fold.curvature })
+    forward = each_fold.to
+  }
+
+  mirrors
+}
+
+pub fn trace_of(folds: [Fold]) -> Trace { path.follow(entering(), mirrors_for(folds)) }
