@@ -70,6 +70,13 @@ pub fn Frame.squared(forward: Direction, rough_up: Vector, is_right_handed: Bool
   Frame { forward, up, right }
 }
 
+// Like `squared`, for any `rough_up`. Returns none if that runs along `forward`.
+pub fn Frame.upright(forward: Direction, rough_up: Vector, is_right_handed: Bool) -> Frame? {
+  up = try direction_of(across(rough_up, forward))
+  if not (forward.dot(up).abs() <= 0.1) { return none }  // Nothing but rounding was left.
+  Frame.squared(forward, up, is_right_handed)
+}
+
 // Returns the frame after a mirror whose surface has this normal where the ray meets it. The frame
 // is squared again each time, so that rounding can't build up along a long path.
 pub fn Frame.reflected(self, normal: Direction) -> Frame {
