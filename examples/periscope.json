@@ -1,0 +1,7 @@
+{
+  "beam": {"position": [0, 0, 0], "direction": [1, 0, 0], "up": [0, 0, 1], "right": [0, -1, 0]},
+  "mirrors": [
+    {"position": [150, 0, 0], "azimuth": 180, "elevation": 45, "diameter": 50},
+    {"position": [150, 0, 120], "azimuth": 90, "elevation": -45, "diameter": 50}
+  ]
+}

@@ -1,0 +1,56 @@
+// Puts a trace into words.
+import extra/space
+import ./frame { Vector }
+import ./image { Image }
+import ./mirror { Miss }
+import ./path { Hit, Stop, Trace }
+
+pub fn text(traced: Trace) -> Text {
+  var lines = List<Text>()
+  for at, hit in traced.hits { lines.push(hit_line(at + 1, hit)) }
+  if not lines.is_empty() { lines.push("") }
+
+  if traced.stop is some(stop) { lines.push("Stopped at {stop_text(stop)}") }
+  if image.seen_after(traced) is some(seen) { lines.append(image_lines(traced, seen)) }
+  lines.join("\n") + "\n"
+}
+
+fn hit_line(index: Int, hit: Hit) -> Text {
+  incidence = space.angle_between(hit.contact.normal, hit.leaving.frame.forward).to_degrees()
+  off_center = frame.across(hit.contact.point - hit.mirror.center, hit.mirror.facing).length()
+  "Mirror {index}: hit at {triple(hit.contact.point, 3)}, {fixed(off_center, 3)} mm off center, "
+    + "incidence {fixed(incidence, 3)}°"
+}
+
+fn stop_text(stop: Stop) -> Text { "mirror {stop.index}: {miss_text(stop.reason)}" }
+
+fn miss_text(reason: Miss) -> Text {
+  match reason {
+    :outside_rim(excess) => "the ray passes {fixed(excess, 3)} mm outside its rim"
+    :back => "the ray strikes its back"
+    :never_reached => "it's behind the ray, or edge on to it"
+  }
+}
+
+fn image_lines(traced: Trace, seen: Image) -> List<Text> {
+  leaving = traced.leaving.frame
+  [
+    "Reflections:  {traced.hits.size}",
+    "Direction:    {triple(leaving.forward, 6)}",
+    "Image up:     {triple(leaving.up, 6)}",
+    "Image right:  {triple(leaving.right, 6)}",
+    "Viewer's up:  {triple(seen.viewer.up, 6)}",
+    "Mirrored:     {if seen.is_mirrored { "yes" } else { "no" }}",
+    "Rotation:     {fixed(seen.rotation.degrees(), 3)}° clockwise, looking along the beam",
+  ]
+}
+
+fn triple(v: Vector, places: Int) -> Text {
+  "({fixed(v.x, places)}, {fixed(v.y, places)}, {fixed(v.z, places)})"
+}
+
+// Like `to_fixed`, but a number that rounds to zero has no sign.
+fn fixed(number: F64, places: Int) -> Text {
+  digits = number.to_fixed(places)
+  if digits.to_float() == 0.0 { digits.trim_prefix("-") } else { digits }
+}
