@@ -1,0 +1,138 @@
+import vectors { vec3 }
+import ./helpers { Fold, Heading, entering, fold, mirrors_for, trace_of }
+import ./mirror { Mirror }
+import ./path { Beam }
+
+const root_two = 2.0.sqrt()
+
+fn lines_after(folds: [Fold]) -> Astigmatism {
+  some(:lines(astigmatism)) = after(trace_of(folds)) else panic("the beam is astigmatic")
+  astigmatism
+}
+
+fn is_about(value: F64?, expected: F64) -> Bool {
+  value is some(number) and number.is_near(expected, 1e-6)
+}
+
+test "flat mirrors leave the beam collimated" (headings: List<Heading>) {
+  expect after(trace_of(headings.map(heading => Fold { to: heading.direction() }))) == :collimated
+}
+
+test "a mirror that's hit square on focuses at half its radius" {
+  radius = each(500.0, -500.0)
+  expect after(trace_of([fold(-1.0, 0.0, 0.0, 1.0 / radius)])) == :point(radius / 2.0)
+}
+
+test "a concave mirror at 45° has Coddington's two foci" {
+  folds = [fold(0.0, 1.0, 0.0, 0.001)]
+  found = lines_after(folds)
+  expect is_about(found.first.distance, 500.0 / root_two)
+    and is_about(found.first.along.z.abs(), 1.0)
+  expect is_about(found.second.distance, 500.0 * root_two)
+    and is_about(found.second.along.x.abs(), 1.0)
+  expect is_about(found.gap(), 500.0 / root_two) and is_about(found.diopters(), root_two)
+
+  own = focal_lengths(trace_of(folds).hits[0]) else panic("it's curved")
+  expect is_about(own.tangential, 500.0 / root_two) and is_about(own.sagittal, 500.0 * root_two)
+  expect is_about(own.diopters(), root_two)
+}
+
+test "a second fold out of the plane can cancel the first one's astigmatism" {
+  // The beam reaches the second mirror with vergences of 1/100 and 1/300, which are 1/150 apart.
+  first = fold(0.0, 1.0, 0.0, 1.0 / (400.0 * root_two))
+  second = fold(0.0, 0.0, 1.0, 1.0 / (150.0 * root_two))
+  expect after(trace_of([first, second])) is some(:point(distance)) and is_about(distance, 60.0)
+
+  in_plane = lines_after([first, fold(1.0, 0.0, 0.0, second.curvature)])
+  expect is_about(in_plane.diopters(), 2000.0 / 150.0)
+}
+
+test "a telescope gives a collimated beam back" {
+  folds = [fold(-1.0, 0.0, 0.0, 1.0 / 300.0), fold(1.0, 0.0, 0.0, 1.0 / 70.0, distance: 185.0)]
+  expect after(trace_of(folds)) == :collimated
+}
+
+test "one section can be collimated while the other isn't" {
+  first = fold(-1.0, 0.0, 0.0, 1.0 / 200.0)
+  found = lines_after([first, fold(0.0, 1.0, 0.0, 1.0 / (200.0 * root_two), distance: 200.0)])
+  expect is_about(found.first.distance, -200.0) and found.second.distance is none
+  expect found.gap() is none and is_about(found.diopters(), 5.0)
+}
+
+test "a mirror at a point focus adds nothing, however it's curved and tilted" {
+  folds = [fold(-1.0, 0.0, 0.0, 1.0 / 256.0), fold(1.0, 2.0, 3.0, each(0.0, 0.01), distance: 128.0)]
+  expect after(trace_of(folds)) is some(:point(distance)) and is_about(distance, 0.0)
+}
+
+test "a mirror at a line focus gives the same beam as one that's just beside it" {
+  first = fold(0.0, 1.0, 0.0, 1.0 / (256.0 * root_two))
+  at = lines_after([first, fold(1.0, 0.0, 1.0, 0.01, distance: 128.0)])
+  beside = lines_after([first, fold(1.0, 0.0, 1.0, 0.01, distance: 128.0 + 1e-8)])
+  expect is_about(at.first.distance, 0.0) and at.diopters() is none
+  expect is_about(at.gap(), beside.gap() else panic("both foci are near"))
+}
+
+// The model is a real ray, which knows nothing of frames or wavefronts.
+data Ray { at: Vector, heading: Vector }
+
+fn real_ray(start: Vector, mirrors: [Mirror]) -> Ray {
+  var at = start, heading = vec3(1.0, 0.0, 0.0)
+  for each_mirror in mirrors {
+    var normal: Vector = each_mirror.facing
+    if each_mirror.curvature == 0.0 {
+      at = at + heading * ((each_mirror.center - at).dot(normal) / heading.dot(normal))
+    } else {
+      radius = 1.0 / each_mirror.curvature
+      middle = each_mirror.center + normal * radius
+      closest = at + heading * (middle - at).dot(heading)
+      half_chord = (radius * radius - (closest - middle).length_squared()).sqrt()
+      at = closest + heading * half_chord.copysign(radius)
+      normal = (middle - at) / radius
+    }
+
+    heading = heading - normal * (2.0 * heading.dot(normal))
+  }
+
+  Ray { at, heading }
+}
+
+data CurvedFold { heading: Heading, bend: i8 }
+
+test "real rays beside the central one cross each line focus" (
+  curved: [CurvedFold; 5],
+  shift: [i8; 2],
+) {
+  mirrors = mirrors_for(curved.map(c => Fold {
+    to: c.heading.direction(),
+    curvature: F64(c.bend) / 50_000.0,
+  }))
+
+  start = vec3(0.0, F64(shift[0]), F64(shift[1])) / 1000.0
+  traced = path.follow(Beam { ..entering(), position: start }, mirrors)
+  found = after(traced) else return  // An off-center ray can walk off a mirror.
+
+  carried = traced.leaving.frame
+  lines = match found {
+    :collimated => [carried.up, carried.right].map(along => LineFocus { distance: none, along })
+    :point(distance) => [carried.up, carried.right].map(along => LineFocus { distance, along })
+    :lines(both) => [both.first, both.second]
+  }
+
+  expect lines[0].along.dot(lines[1].along).abs() <= 1e-9
+
+  for aside in [vec3(0.0, 0.001, 0.0), vec3(0.0, 0.0, 0.001)] {
+    one = real_ray(start + aside, mirrors)
+    other = real_ray(start - aside, mirrors)
+    apart = one.at - other.at
+    spread = one.heading - other.heading
+    for line in lines {
+      narrow = line.along.cross(carried.forward)
+      if line.distance is some(distance) {
+        width = (apart + spread * distance).dot(narrow)
+        expect width.abs() <= 1e-4 * (apart.length() + spread.length() * distance.abs())
+      } else {
+        expect spread.dot(narrow).abs() <= 1e-9
+      }
+    }
+  }
+}
