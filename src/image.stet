@@ -17,6 +17,14 @@ pub fn Rotation.of_millidegrees(angle: Int) -> Rotation {
   Rotation { millidegrees: if turned > 180_000 { turned - 360_000 } else { turned } }
 }
 
+// A line looks the same after half a turn, so its angle is above -90° and at most 90°.
+pub fn Rotation.of_line(self) -> Rotation {
+  claim -90_000 < result.millidegrees <= 90_000
+  claim (result.millidegrees - @millidegrees) % 180_000 == 0
+
+  Rotation { millidegrees: 90_000 - (90_000 - @millidegrees).floor_mod(180_000) }
+}
+
 pub fn Rotation.degrees(self) -> F64 { F64(@millidegrees) / 1000.0 }
 
 pub data Image {

@@ -21,6 +21,8 @@ test "a layout is read from a file or from standard input" with scenarios {
     Viewer's up:  (0.000000, 0.000000, 1.000000)
     Mirrored:     no
     Rotation:     90.000° clockwise, looking along the beam
+    Astigmatism:  none
+    Focus:        at infinity
 
     """
   with_tool(() => {

@@ -1,17 +1,26 @@
 // Puts a trace into words.
 import extra/space
-import ./frame { Vector }
+import ./focus { Astigmatism, FocalLengths, Focus, LineFocus }
+import ./frame { Frame, Vector }
 import ./image { Image }
 import ./mirror { Miss }
 import ./path { Hit, Stop, Trace }
 
 pub fn text(traced: Trace) -> Text {
   var lines = List<Text>()
-  for at, hit in traced.hits { lines.push(hit_line(at + 1, hit)) }
+  for at, hit in traced.hits {
+    lines.push(hit_line(at + 1, hit))
+    if focus.focal_lengths(hit) is some(lengths) { lines.push(curvature_line(lengths)) }
+  }
+
   if not lines.is_empty() { lines.push("") }
 
   if traced.stop is some(stop) { lines.push("Stopped at {stop_text(stop)}") }
-  if image.seen_after(traced) is some(seen) { lines.append(image_lines(traced, seen)) }
+  if image.seen_after(traced) is some(seen) and focus.after(traced) is some(found) {
+    lines.append(image_lines(traced, seen))
+    lines.append(focus_lines(found, seen.viewer))
+  }
+
   lines.join("\n") + "\n"
 }
 
@@ -20,6 +29,11 @@ fn hit_line(index: Int, hit: Hit) -> Text {
   off_center = frame.across(hit.contact.point - hit.mirror.center, hit.mirror.facing).length()
   "Mirror {index}: hit at {triple(hit.contact.point, 3)}, {fixed(off_center, 3)} mm off center, "
     + "incidence {fixed(incidence, 3)}°"
+}
+
+fn curvature_line(lengths: FocalLengths) -> Text {
+  "  focal length {fixed(lengths.tangential, 3)} mm tangential, {fixed(lengths.sagittal, 3)} mm "
+    + "sagittal, adds {fixed(lengths.diopters(), 6)} D of astigmatism"
 }
 
 fn stop_text(stop: Stop) -> Text { "mirror {stop.index}: {miss_text(stop.reason)}" }
@@ -43,6 +57,43 @@ fn image_lines(traced: Trace, seen: Image) -> List<Text> {
     "Mirrored:     {if seen.is_mirrored { "yes" } else { "no" }}",
     "Rotation:     {fixed(seen.rotation.degrees(), 3)}° clockwise, looking along the beam",
   ]
+}
+
+fn focus_lines(found: Focus, viewer: Frame) -> List<Text> {
+  match found {
+    :collimated => ["Astigmatism:  none", "Focus:        {place_text(none)}"]
+    :point(distance) => ["Astigmatism:  none", "Focus:        {place_text(distance)}"]
+    :lines(astigmatism) => [
+      "Astigmatism:  {astigmatism_text(astigmatism)}",
+      "Line focus:   {line_focus_text(astigmatism.first, viewer)}",
+      "Line focus:   {line_focus_text(astigmatism.second, viewer)}",
+    ]
+  }
+}
+
+fn astigmatism_text(astigmatism: Astigmatism) -> Text {
+  var measures = List<Text>()
+  if astigmatism.gap() is some(gap) { measures.push("{fixed(gap, 3)} mm between the foci") }
+  if astigmatism.diopters() is some(diopters) {
+    measures.push("{fixed(diopters, 6)} D at the last mirror")
+  }
+
+  if measures.is_empty() { "unbounded" } else { measures.join(", ") }
+}
+
+fn line_focus_text(line: LineFocus, viewer: Frame) -> Text {
+  slant = image.clockwise_to(line.along, viewer).of_line()
+  "{place_text(line.distance)}, lying {fixed(slant.degrees(), 3)}° clockwise"
+}
+
+fn place_text(distance: F64?) -> Text {
+  millimeters = distance else return "at infinity"
+  digits = fixed(millimeters, 3)
+  if digits.strip_prefix("-") is some(behind) {
+    "{behind} mm behind the last mirror (virtual)"
+  } else {
+    "{digits} mm after the last mirror"
+  }
 }
 
 fn triple(v: Vector, places: Int) -> Text {
