@@ -1,17 +1,19 @@
-// periscope [LAYOUT]
+// periscope [LAYOUT] [--svg FILE]
 import cli
 import io
 import system
 import ./layout
 import ./path
 import ./report
+import ./sheet
 
 // Traces a beam through the mirrors of a JSON layout, and reports what they do to the image.
 data Options {
   layout: cli.File?,  // the layout, or standard input if it's left out
+  svg: cli.File?,     // save a drawing of the layout in three views
 }
 
-Options is cli.Cli { layout as "LAYOUT" }
+Options is cli.Cli { layout as "LAYOUT", svg as "--svg FILE" }
 
 table Exit     | code: u8 {
   got_through  | 0
@@ -30,9 +32,23 @@ fn read_layout(file: cli.File?) -> layout.Layout {
   layout.parse(source) catch e { fail Failure { exit: :bad_input, message: e.message } }
 }
 
+fn save_drawing(file: cli.File, layout_file: cli.File?, drawing: Str) {
+  if layout_file is some(input) and io.is_same_file(input.path(), file.path()) {
+    fail Failure { exit: :bad_input, message: "--svg would overwrite the layout" }
+  }
+
+  io.save_or_print(file.path(), add => add(drawing))
+}
+
 fn run(options: Options) -> Exit {
   given = read_layout(options.layout)
   traced = path.follow(given.beam, given.mirrors)
+  if options.svg is some(file) {
+    save_drawing(file, options.layout, sheet.draw(traced, given.mirrors)) catch io.Error(e) {
+      fail Failure { exit: :write_failed, message: "{e}" }
+    }
+  }
+
   io.with_stdout(add => add(report.text(traced))) catch e {
     fail Failure { exit: :write_failed, message: "the report is incomplete: {e}" }
   }

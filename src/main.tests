@@ -1,5 +1,5 @@
 // These tests run the real main on a simulated machine.
-import server/scenarios { CommandResult, run_command }
+import server/scenarios { CommandResult, read_file, run_command }
 
 const periscope: Str = embed "../examples/periscope.json"
 
@@ -54,5 +54,33 @@ test "input that can't be used is refused" with scenarios {
     expect run_command("", input: periscope.replace("50}", "-1}"))
       == refused("mirror 1: diameter: must be from 0.001 to 1e9")
     expect run_command("--help").stdout.contains("usage")
+  })
+}
+
+test "--svg saves three views, even of a miss, and leaves the report alone" with scenarios {
+  input = periscope.replace("-45", each("-45", "45"))
+  with_tool(() => {
+    expect run_command("--svg out.svg", input: input) == run_command("", input: input)
+
+    drawing = read_file("out.svg") else panic("it's saved")
+    expect drawing.starts_with("<svg ") and drawing.ends_with("</svg>\n")
+    expect [">Top<", ">Front<", ">Side<"].all(title => drawing.count(title) == 1)
+  })
+}
+
+test "the drawing doesn't replace the layout" with scenarios {
+  with_tool(() => {
+    expect run_command("periscope.json --svg ./periscope.json")
+      == refused("--svg would overwrite the layout")
+    expect read_file("periscope.json") == periscope
+  })
+}
+
+test "a drawing that can't be saved is an error" with scenarios {
+  with_tool(() => {
+    expect run_command("periscope.json --svg x/out.svg") == CommandResult {
+      exit_code: 3,
+      stderr: "periscope: \"x/out.svg\": no such file or folder\n",
+    }
   })
 }

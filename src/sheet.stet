@@ -1,0 +1,32 @@
+// Lays the three views out on one sheet, in third-angle projection.
+import markup
+import vectors { vec2 }
+import ./mirror { Mirror }
+import ./path { Trace }
+import ./svg { Point }
+import ./views { Scene, View, panel_size }
+
+const gutter = 10.0
+
+table cell_of(view: View) -> Point {
+  :top   => vec2(0.0, 0.0)
+  :front => vec2(0.0, 1.0)
+  :side  => vec2(1.0, 1.0)
+}
+
+pub fn draw(traced: Trace, mirrors: [Mirror]) -> Text {
+  scene = Scene.new(traced, mirrors)
+  panels = View.all.map(view => panel(view.title, cell_of(view), scene.draw(view)))
+  svg.document(corner_of(vec2(2.0, 2.0)), panels)
+}
+
+fn panel(title: Str, cell: Point, shapes: [Html]) -> Html {
+  border = svg.rectangle("panel", vec2(0.0, 0.0), panel_size)
+  heading = svg.text("title", vec2(14.0, 24.0), title)
+  svg.group("view", corner_of(cell), [border, heading] + shapes)
+}
+
+fn corner_of(cell: Point) -> Point {
+  gutters = vec2(gutter, gutter)
+  gutters + cell * (panel_size + gutters)
+}

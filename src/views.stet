@@ -1,0 +1,159 @@
+// Draws the mirrors and the beam as they look from one side.
+import markup
+import vectors { vec2, vec3 }
+import extra/space
+import ./frame { Vector }
+import ./mirror { Mirror }
+import ./path { Trace }
+import ./svg { Point }
+
+pub const panel_size = vec2(500.0, 380.0)
+
+// The space around the layout, for labels and arrows.
+const margin = 56.0
+
+// The axes are 0, 1 and 2 for x, y and z.
+pub table View | title: Str | rightward: vectors.Axis | upward: vectors.Axis {
+  top          | "Top"      | 0                       | 1
+  front        | "Front"    | 0                       | 2
+  side         | "Side"     | 1                       | 2
+}
+
+const axis_names = ["x", "y", "z"]
+
+fn View.flatten(self, v: Vector) -> Point { vec2(v.component(@rightward), -v.component(@upward)) }
+
+fn View.toward_reader(self) -> Vector {
+  axes = [vec3(1.0, 0.0, 0.0), vec3(0.0, 1.0, 0.0), vec3(0.0, 0.0, 1.0)]
+  axes[@rightward].cross(axes[@upward])
+}
+
+// What the views show. They share a center and a scale, so that they line up.
+pub type Scene { traced: Trace, mirrors: [Mirror], end: Vector, center: Vector, pixels_per_mm: F64 }
+
+pub fn Scene.new(traced: Trace, mirrors: [Mirror]) -> Scene {
+  var bounds = space.Bounds.from_points([traced.entering.position])
+  for each_mirror in mirrors {
+    bounds =
+      bounds.union(space.Bounds.from_points(rim(each_mirror))).expand_to_point(each_mirror.center)
+  }
+
+  end = traced.leaving.position + traced.leaving.frame.forward * last_leg(traced, mirrors, bounds)
+  bounds = bounds.expand_to_point(end)
+
+  room = panel_size - vec2(margin, margin) * 2.0
+  var mm_per_pixel = 0.0
+  for view in View.all {
+    mm_per_pixel = max(mm_per_pixel, (view.flatten(bounds.size()) / room).max_abs_component())
+  }
+
+  Scene { traced, mirrors, end, center: bounds.center(), pixels_per_mm: 1.0 / mm_per_pixel }
+}
+
+// Returns how much of the leaving beam to draw. A lost ray goes as far as the mirror that it
+// missed.
+fn last_leg(traced: Trace, mirrors: [Mirror], bounds: space.Bounds<F64>) -> F64 {
+  if mirrors.is_empty() { return 100.0 }
+
+  usual = bounds.size().max_abs_component() * 0.45
+  stop = traced.stop else return usual
+  to_missed = mirrors[stop.index - 1].center - traced.leaving.position
+  max(usual, to_missed.dot(traced.leaving.frame.forward) * 1.15)
+}
+
+fn Scene.place(self, view: View, point: Vector) -> Point {
+  panel_size / 2.0 + view.flatten(point - @center) * @pixels_per_mm
+}
+
+pub fn Scene.draw(self, view: View) -> List<Html> {
+  var shapes = List<Html>()
+  far_to_near = List
+    .filled_by(@mirrors.size, at => at)
+    .sorted_by(at => @mirrors[at].center.dot(view.toward_reader()))
+  for at in far_to_near { shapes.push(@mirror_shapes(view, at)) }
+
+  shapes.append(@beam_shapes(view))
+  shapes.append(axis_shapes(view))
+  shapes.append(@scale_bar())
+  shapes
+}
+
+fn Scene.mirror_shapes(self, view: View, at: Int) -> Html {
+  drawn = @mirrors[at]
+  outline = rim(drawn).map(point => @place(view, point))
+  face = svg.polygon("face", outline)
+  curve = svg.line("profile", profile(drawn, view).map(point => @place(view, point)))
+
+  // The backing is a few pixels behind the deepest part of the face, to show which side reflects.
+  depth = max(drawn.sag(drawn.diameter / 2.0), 0.0) * @pixels_per_mm + 3.0
+  backing = svg.polygon("backing", outline.map(point => point - view.flatten(drawn.facing) * depth))
+
+  is_face_seen = drawn.facing.dot(view.toward_reader()) >= 0.0
+  layers = if is_face_seen { [backing, face, curve] } else { [face, curve, backing] }
+  state = if at < @traced.hits.size {
+    "hit"
+  } else if at == @traced.hits.size {
+    "missed"
+  } else {
+    "unreached"
+  }
+
+  svg.group("mirror {state}", vec2(0.0, 0.0), layers)
+}
+
+fn rim(drawn: Mirror) -> List<Vector> {
+  first = drawn.facing.unit_perpendicular() else panic("a mirror faces some way")
+  second = drawn.facing.cross(first)
+  List.filled_by(36, step => {
+    turn = space.direction_from_degrees(F64(step) * 10.0) * (drawn.diameter / 2.0)
+    drawn.rim_center() + first * turn.x + second * turn.y
+  })
+}
+
+// Returns the section of a curved mirror that shows its curve best. A flat one needs none.
+fn profile(drawn: Mirror, view: View) -> List<Vector> {
+  if drawn.curvature == 0.0 { return [] }
+
+  sideways = frame.direction_of(drawn.facing.cross(view.toward_reader())) else return []
+  List.filled_by(13, step => {
+    from_axis = F64(step - 6) / 6.0 * (drawn.diameter / 2.0)
+    drawn.center + sideways * from_axis + drawn.facing * drawn.sag(from_axis)
+  })
+}
+
+fn Scene.beam_shapes(self, view: View) -> List<Html> {
+  corners = [@traced.entering.position] + @traced.hits.map(hit => hit.contact.point)
+  last_class = if @traced.stop is none { "beam" } else { "beam lost" }
+  [
+    svg.line("beam", corners.map(corner => @place(view, corner))),
+    svg.arrow(last_class, @place(view, @traced.leaving.position), @place(view, @end)),
+  ]
+}
+
+fn axis_shapes(view: View) -> List<Html> {
+  corner = vec2(16.0, panel_size.y - 16.0)
+  [
+    svg.arrow("guide", corner, corner + vec2(26.0, 0.0)),
+    svg.text("axis", corner + vec2(30.0, 4.0), axis_names[view.rightward]),
+    svg.arrow("guide", corner, corner - vec2(0.0, 26.0)),
+    svg.text("axis centered", corner - vec2(0.0, 32.0), axis_names[view.upward]),
+  ]
+}
+
+fn Scene.scale_bar(self) -> List<Html> {
+  length = round_length(120.0 / @pixels_per_mm)
+  right = panel_size - vec2(16.0, 16.0)
+  left = right - vec2(length * @pixels_per_mm, 0.0)
+  tick = vec2(0.0, 5.0)
+  [
+    svg.line("guide scale", [left - tick, left, right, right - tick]),
+    svg.text("centered", left.mix(right, 0.5) - tick, "{length.without_exponent()} mm"),
+  ]
+}
+
+// Rounds down to 1, 2 or 5 times a power of ten.
+fn round_length(limit: F64) -> F64 {
+  exponent = limit.log10().floor().to_int() else panic("a scene has some size")
+  leading = limit / F64.from_decimal(1, exponent)
+  F64.from_decimal(if leading >= 5.0 { 5 } else if leading >= 2.0 { 2 } else { 1 }, exponent)
+}

@@ -1,0 +1,36 @@
+import ./helpers { Fold, Heading, entering, fold, mirrors_for }
+
+fn up_and_over() -> List<Mirror> { mirrors_for([fold(0.0, 0.0, 1.0), fold(0.0, 1.0, 0.0)]) }
+
+fn drawn(mirrors: [Mirror], view: View) -> Text {
+  Scene.new(path.follow(entering(), mirrors), mirrors).draw(view).map(shape => shape.xml()).join("")
+}
+
+expect [0.00073, 1.0, 19.9, 20.0, 999.0].map(round_length) == [0.0005, 1.0, 10.0, 20.0, 500.0]
+
+test "each view looks along its own axis" {
+  expect View.all.map(view => view.flatten(vec3(1.0, 2.0, 3.0)))
+    == [vec2(1.0, -2.0), vec2(1.0, -3.0), vec2(2.0, -3.0)]
+  expect View.all.map(view => view.toward_reader())
+    == [vec3(0.0, 0.0, 1.0), vec3(0.0, -1.0, 0.0), vec3(1.0, 0.0, 0.0)]
+}
+
+test "the whole layout is inside the margins" (headings: List<Heading>, view: View) {
+  mirrors = mirrors_for(headings.map(heading => Fold { to: heading.direction(), curvature: 0.05 }))
+  scene = Scene.new(path.follow(entering(), mirrors), mirrors)
+  for point in [entering().position, scene.end] + mirrors.flat_map(rim) {
+    place = scene.place(view, point)
+    expect margin - 0.01 <= place.x <= panel_size.x - margin + 0.01
+    expect margin - 0.01 <= place.y <= panel_size.y - margin + 0.01
+  }
+}
+
+test "a lost ray is dashed, and the mirrors from the miss on are marked" {
+  view = each(View.all)
+  expect drawn(up_and_over(), view).count("mirror hit") == 2
+  expect not drawn(up_and_over(), view).contains("lost")
+
+  lost = drawn(up_and_over().reversed(), view)
+  expect lost.count("mirror missed") == 1 and lost.count("mirror unreached") == 1
+  expect lost.contains("beam lost")
+}
