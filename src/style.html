@@ -15,4 +15,7 @@ polyline, polygon { stroke-linejoin: round }
 .unreached { opacity: .35 }
 .beam { color: #e11d48; stroke-width: 2 }
 .lost { stroke-dasharray: 6 5 }
+.up { color: #1d4ed8 }
+.right { color: #059669 }
+.label { font-weight: bold; stroke: #fff; stroke-width: 3; paint-order: stroke }
 </style>

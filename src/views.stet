@@ -4,7 +4,7 @@ import vectors { vec2, vec3 }
 import extra/space
 import ./frame { Vector }
 import ./mirror { Mirror }
-import ./path { Trace }
+import ./path { Beam, Trace }
 import ./svg { Point }
 
 pub const panel_size = vec2(500.0, 380.0)
@@ -73,6 +73,11 @@ pub fn Scene.draw(self, view: View) -> List<Html> {
   for at in far_to_near { shapes.push(@mirror_shapes(view, at)) }
 
   shapes.append(@beam_shapes(view))
+  shapes.append(@frame_arrows(view))
+  for label in @labels(view) {
+    shapes.push(svg.text("label centered", label.at, label.name))
+  }
+
   shapes.append(axis_shapes(view))
   shapes.append(@scale_bar())
   shapes
@@ -128,6 +133,52 @@ fn Scene.beam_shapes(self, view: View) -> List<Html> {
     svg.line("beam", corners.map(corner => @place(view, corner))),
     svg.arrow(last_class, @place(view, @traced.leaving.position), @place(view, @end)),
   ]
+}
+
+// Shows the carried up and right halfway along each leg.
+fn Scene.frame_arrows(self, view: View) -> List<Html> {
+  @traced.hits.map(hit => @leg_arrows(view, hit.arriving, hit.contact.point))
+    + [@leg_arrows(view, @traced.leaving, @end)]
+}
+
+fn Scene.leg_arrows(self, view: View, beam: Beam, end: Vector) -> Html {
+  middle = @place(view, beam.position.mix(end, 0.5))
+  up = svg.arrow("up", middle, middle + view.flatten(beam.frame.up) * 24.0)
+  right = svg.arrow("right", middle, middle + view.flatten(beam.frame.right) * 24.0)
+  "{up}{right}"
+}
+
+data Label { name: Text, at: Point }
+
+// Two labels' centers are at least this far apart, one way or the other.
+const label_size = vec2(34.0, 14.0)
+
+// Puts each mirror's name behind it, or else as near to there as is free. In a crowd, a name with
+// no room is left out, so the mirror that was missed goes first.
+fn Scene.labels(self, view: View) -> List<Label> {
+  order = List.filled_by(@mirrors.size, at => at).sorted_by(at => at != @traced.hits.size)
+  var placed = List<Label>()
+  for at in order {
+    spots = @label_spots(view, @mirrors[at])
+    spot = spots.first_where(spot => placed.all(label => is_clear(spot, label.at))) else continue
+    placed.push(Label { name: "M{at + 1}", at: spot })
+  }
+
+  placed
+}
+
+fn is_clear(a: Point, b: Point) -> Bool { ((a - b) / label_size).max_abs_component() >= 1.0 }
+
+fn Scene.label_spots(self, view: View, named: Mirror) -> List<Point> {
+  center = @place(view, named.center)
+  outline = rim(named).map(point => @place(view, point) - center)
+  behind = view.flatten(named.facing * -1.0).normalize() else vec2(0.0, -1.0)
+  [0.0, 45.0, -45.0, 90.0, -90.0, 135.0, -135.0, 180.0].map(degrees => {
+    heading = behind.rotate(space.direction_from_degrees(degrees))
+    reach =
+      outline.map(point => point.dot(heading)).max_by(along => along) else panic("a rim has points")
+    center + heading * (max(reach, 0.0) + 18.0) + vec2(0.0, 4.0)
+  })
 }
 
 fn axis_shapes(view: View) -> List<Html> {

@@ -34,3 +34,29 @@ test "a lost ray is dashed, and the mirrors from the miss on are marked" {
   expect lost.count("mirror missed") == 1 and lost.count("mirror unreached") == 1
   expect lost.contains("beam lost")
 }
+
+test "each leg shows its own frame" {
+  scene = Scene.new(path.follow(entering(), up_and_over()), up_and_over())
+  arrows = scene.frame_arrows(:front)
+  expect arrows.size == 3
+
+  // The beam leaves straight into the page, with its up along x and its right pointing down.
+  exit = scene.place(:front, scene.end)
+  expect arrows[2].text()
+    == svg.arrow("up", exit, exit + vec2(24.0, 0.0)).xml()
+      + svg.arrow("right", exit, exit + vec2(0.0, 24.0)).xml()
+}
+
+test "mirrors that hide each other both have a label" {
+  scene = Scene.new(path.follow(entering(), up_and_over()), up_and_over())
+  [first, second] = scene.labels(each(View.all)) else panic("there are two labels")
+  expect first.name == "M1" and second.name == "M2" and is_clear(first.at, second.at)
+}
+
+test "in a crowd, the missed mirror keeps its label" {
+  var mirrors =
+    mirrors_for(List.filled_by(40, at => fold(if at % 2 == 0 { -1.0 } else { 1.0 }, 0.0, 0.0)))
+  mirrors[37].facing = mirrors[36].facing
+  labels = Scene.new(path.follow(entering(), mirrors), mirrors).labels(:side)
+  expect labels.size < 40 and labels[0].name == "M38"
+}
