@@ -1,6 +1,6 @@
 // Puts a trace into words.
 import extra/space
-import ./focus { Astigmatism, FocalLengths, Focus, LineFocus }
+import ./focus { FocalLengths, Focus, LineFocus }
 import ./frame { Frame, Vector }
 import ./image { Image }
 import ./mirror { Miss }
@@ -18,6 +18,7 @@ pub fn text(traced: Trace) -> Text {
   if traced.stop is some(stop) { lines.push("Stopped at {stop_text(stop)}") }
   if image.seen_after(traced) is some(seen) and focus.after(traced) is some(found) {
     lines.append(image_lines(traced, seen))
+    lines.push("Astigmatism:  {astigmatism_text(found)}")
     lines.append(focus_lines(found, seen.viewer))
   }
 
@@ -38,7 +39,7 @@ fn curvature_line(lengths: FocalLengths) -> Text {
 
 fn stop_text(stop: Stop) -> Text { "mirror {stop.index}: {miss_text(stop.reason)}" }
 
-fn miss_text(reason: Miss) -> Text {
+pub fn miss_text(reason: Miss) -> Text {
   match reason {
     :outside_rim(excess) => "the ray passes {fixed(excess, 3)} mm outside its rim"
     :back => "the ray strikes its back"
@@ -61,17 +62,18 @@ fn image_lines(traced: Trace, seen: Image) -> List<Text> {
 
 fn focus_lines(found: Focus, viewer: Frame) -> List<Text> {
   match found {
-    :collimated => ["Astigmatism:  none", "Focus:        {place_text(none)}"]
-    :point(distance) => ["Astigmatism:  none", "Focus:        {place_text(distance)}"]
+    :collimated => ["Focus:        {place_text(none)}"]
+    :point(distance) => ["Focus:        {place_text(distance)}"]
     :lines(astigmatism) => [
-      "Astigmatism:  {astigmatism_text(astigmatism)}",
       "Line focus:   {line_focus_text(astigmatism.first, viewer)}",
       "Line focus:   {line_focus_text(astigmatism.second, viewer)}",
     ]
   }
 }
 
-fn astigmatism_text(astigmatism: Astigmatism) -> Text {
+pub fn astigmatism_text(found: Focus) -> Text {
+  :lines(astigmatism) = found else return "none"
+
   var measures = List<Text>()
   if astigmatism.gap() is some(gap) { measures.push("{fixed(gap, 3)} mm between the foci") }
   if astigmatism.diopters() is some(diopters) {
@@ -101,7 +103,7 @@ fn triple(v: Vector, places: Int) -> Text {
 }
 
 // Like `to_fixed`, but a number that rounds to zero has no sign.
-fn fixed(number: F64, places: Int) -> Text {
+pub fn fixed(number: F64, places: Int) -> Text {
   digits = number.to_fixed(places)
   if digits.to_float() == 0.0 { digits.trim_prefix("-") } else { digits }
 }

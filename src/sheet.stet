@@ -1,8 +1,10 @@
-// Lays the three views out on one sheet, in third-angle projection.
+// Lays the three views out on one sheet, in third-angle projection, with a summary in the
+// spare corner.
 import markup
 import vectors { vec2 }
 import ./mirror { Mirror }
 import ./path { Trace }
+import ./summary
 import ./svg { Point }
 import ./views { Scene, View, panel_size }
 
@@ -17,7 +19,8 @@ table cell_of(view: View) -> Point {
 pub fn draw(traced: Trace, mirrors: [Mirror]) -> Text {
   scene = Scene.new(traced, mirrors)
   panels = View.all.map(view => panel(view.title, cell_of(view), scene.draw(view)))
-  svg.document(corner_of(vec2(2.0, 2.0)), panels)
+  summary_panel = panel("Image, looking along the beam", vec2(1.0, 0.0), summary.draw(traced))
+  svg.document(corner_of(vec2(2.0, 2.0)), panels + [summary_panel])
 }
 
 fn panel(title: Str, cell: Point, shapes: [Html]) -> Html {

@@ -18,4 +18,8 @@ polyline, polygon { stroke-linejoin: round }
 .up { color: #1d4ed8 }
 .right { color: #059669 }
 .label { font-weight: bold; stroke: #fff; stroke-width: 3; paint-order: stroke }
+.field { fill: #f8fafc; stroke: #94a3b8 }
+.zero { color: #94a3b8; stroke-width: 1; stroke-dasharray: 3 4 }
+.letter { fill: #334155 }
+.verdict { font-size: 16px; font-weight: bold }
 </style>

@@ -1,0 +1,101 @@
+// Draws a letter F as it enters and as it leaves, since an F shows any turn or flip.
+import markup
+import vectors { vec2 }
+import extra/space
+import ./focus
+import ./image { Image }
+import ./path { Trace }
+import ./report
+import ./svg { Point }
+import ./views { panel_size }
+
+const middle = panel_size.x / 2.0
+const field_radius = 82.0
+
+const letter = [
+  (-20.0, 34.0),
+  (-20.0, -34.0),
+  (24.0, -34.0),
+  (24.0, -22.0),
+  (-7.0, -22.0),
+  (-7.0, -6.0),
+  (16.0, -6.0),
+  (16.0, 6.0),
+  (-7.0, 6.0),
+  (-7.0, 34.0),
+]
+
+// How a picture is flipped left to right, and then turned clockwise.
+data Pose { is_mirrored: Bool = false, degrees: F64 = 0.0 }
+
+fn Pose.of(seen: Image) -> Pose {
+  Pose { is_mirrored: seen.is_mirrored, degrees: seen.rotation.degrees() }
+}
+
+// With y down, a positive angle turns clockwise.
+fn Pose.apply(self, point: Point) -> Point {
+  flipped = if @is_mirrored { vec2(-point.x, point.y) } else { point }
+  flipped.rotate(space.direction_from_degrees(@degrees))
+}
+
+pub fn draw(traced: Trace) -> List<Html> {
+  // A layout may have its right on the viewer's left, and then that arrow starts out there.
+  side = if traced.entering.frame.is_right_handed() { 1.0 } else { -1.0 }
+  var shapes = [field("Entering", 135.0, Pose {}, side)] + legend()
+
+  if traced.stop is some(stop) {
+    shapes.push(svg.text("centered", vec2(365.0, 139.0), "No image"))
+    shapes.append(
+      verdict("Stopped at mirror {stop.index}", "Missed: {report.miss_text(stop.reason)}")
+    )
+  }
+
+  if image.seen_after(traced) is some(seen) and focus.after(traced) is some(found) {
+    shapes.push(field("Leaving", 365.0, Pose.of(seen), side))
+    shapes.append(verdict(headline(seen), "Astigmatism: {report.astigmatism_text(found)}"))
+  }
+
+  shapes
+}
+
+fn field(caption: Str, x: F64, pose: Pose, side: F64) -> Html {
+  edge = List.filled_by(72, step => space.direction_from_degrees(F64(step) * 5.0) * field_radius)
+  svg.group("picture", vec2(x, 135.0), [
+    svg.polygon("field", edge),
+    svg.line("zero", [vec2(0.0, -field_radius), vec2(0.0, field_radius)]),
+    svg.polygon("letter", letter.map(((across, down)) => pose.apply(vec2(across, down)))),
+    svg.arrow("up", pose.apply(vec2(0.0, -44.0)), pose.apply(vec2(0.0, -76.0))),
+    svg.arrow("right", pose.apply(vec2(44.0 * side, 0.0)), pose.apply(vec2(76.0 * side, 0.0))),
+    svg.text("centered", vec2(0.0, field_radius + 18.0), caption),
+  ])
+}
+
+fn headline(seen: Image) -> Text {
+  turn = "rotated {report.fixed(seen.rotation.degrees(), 3)}° clockwise"
+  if seen.is_mirrored { "Mirrored, then {turn}" } else { "Not mirrored, {turn}" }
+}
+
+fn verdict(main_line: Str, detail: Str) -> List<Html> {
+  [
+    svg.text("verdict centered", vec2(middle, 280.0), main_line),
+    svg.text("centered", vec2(middle, 303.0), detail),
+  ]
+}
+
+fn legend() -> List<Html> {
+  swatch = vec2(20.0, 10.0)
+  [
+    legend_entry(30.0, "beam", svg.arrow("beam", vec2(0.0, 5.0), vec2(20.0, 5.0))),
+    legend_entry(112.0, "up", svg.arrow("up", vec2(0.0, 5.0), vec2(20.0, 5.0))),
+    legend_entry(178.0, "right", svg.arrow("right", vec2(0.0, 5.0), vec2(20.0, 5.0))),
+    legend_entry(256.0, "mirror's face", svg.rectangle("face", vec2(0.0, 0.0), swatch)),
+    legend_entry(376.0, "mirror's back", svg.rectangle("backing", vec2(0.0, 0.0), swatch)),
+  ]
+}
+
+fn legend_entry(x: F64, name: Str, sample: Html) -> Html {
+  svg.group("legend", vec2(x, panel_size.y - 30.0), [
+    sample,
+    svg.text("name", vec2(26.0, 9.0), name),
+  ])
+}
