@@ -17,6 +17,7 @@ polyline, polygon { stroke-linejoin: round }
 .lost { stroke-dasharray: 6 5 }
 .up { color: #1d4ed8 }
 .right { color: #059669 }
+.leader { color: #334155; stroke-width: 1 }
 .label { font-weight: bold; stroke: #fff; stroke-width: 3; paint-order: stroke }
 .field { fill: #f8fafc; stroke: #94a3b8 }
 .zero { color: #94a3b8; stroke-width: 1; stroke-dasharray: 3 4 }

@@ -74,10 +74,7 @@ pub fn Scene.draw(self, view: View) -> List<Html> {
 
   shapes.append(@beam_shapes(view))
   shapes.append(@frame_arrows(view))
-  for label in @labels(view) {
-    shapes.push(svg.text("label centered", label.at, label.name))
-  }
-
+  shapes.append(@labels(view).map(label => label.draw()))
   shapes.append(axis_shapes(view))
   shapes.append(@scale_bar())
   shapes
@@ -148,20 +145,27 @@ fn Scene.leg_arrows(self, view: View, beam: Beam, end: Vector) -> Html {
   "{up}{right}"
 }
 
-data Label { name: Text, at: Point }
+// A short line leads from the name to a point on the mirror's rim.
+data Label { name: Text, at: Point, on_rim: Point }
+
+fn Label.draw(self) -> Html {
+  leader = svg.line("leader", [@on_rim, @on_rim.mix(@at, 0.6)])
+  "{leader}{svg.text("label centered", @at + vec2(0.0, 4.0), @name)}"
+}
 
 // Two labels' centers are at least this far apart, one way or the other.
 const label_size = vec2(34.0, 14.0)
 
-// Puts each mirror's name behind it, or else as near to there as is free. In a crowd, a name with
-// no room is left out, so the mirror that was missed goes first.
+// In a crowd, a name with no room is left out, so the mirror that was missed goes first.
 fn Scene.labels(self, view: View) -> List<Label> {
   order = List.filled_by(@mirrors.size, at => at).sorted_by(at => at != @traced.hits.size)
   var placed = List<Label>()
   for at in order {
-    spots = @label_spots(view, @mirrors[at])
-    spot = spots.first_where(spot => placed.all(label => is_clear(spot, label.at))) else continue
-    placed.push(Label { name: "M{at + 1}", at: spot })
+    choices = @label_choices(view, at).sorted_by(label => @is_on_neighbor(view, at, label.at))
+    if choices.first_where(label => placed.all(other => is_clear(label.at, other.at)))
+        is some(free) {
+      placed.push(free)
+    }
   }
 
   placed
@@ -169,15 +173,23 @@ fn Scene.labels(self, view: View) -> List<Label> {
 
 fn is_clear(a: Point, b: Point) -> Bool { ((a - b) / label_size).max_abs_component() >= 1.0 }
 
-fn Scene.label_spots(self, view: View, named: Mirror) -> List<Point> {
-  center = @place(view, named.center)
-  outline = rim(named).map(point => @place(view, point) - center)
-  behind = view.flatten(named.facing * -1.0).normalize() else vec2(0.0, -1.0)
+// Returns places around a mirror, starting behind it, where the beam isn't.
+fn Scene.label_choices(self, view: View, at: Int) -> List<Label> {
+  outline = rim(@mirrors[at]).map(point => @place(view, point))
+  behind = view.flatten(@mirrors[at].facing * -1.0).normalize() else vec2(0.0, -1.0)
   [0.0, 45.0, -45.0, 90.0, -90.0, 135.0, -135.0, 180.0].map(degrees => {
     heading = behind.rotate(space.direction_from_degrees(degrees))
-    reach =
-      outline.map(point => point.dot(heading)).max_by(along => along) else panic("a rim has points")
-    center + heading * (max(reach, 0.0) + 18.0) + vec2(0.0, 4.0)
+    on_rim = outline.max_by(point => point.dot(heading)) else panic("a rim has points")
+    Label { name: "M{at + 1}", at: on_rim + heading * 24.0, on_rim }
+  })
+}
+
+// Whether a name here could be taken for that of the mirror before or after this one.
+fn Scene.is_on_neighbor(self, view: View, at: Int, spot: Point) -> Bool {
+  [at - 1, at + 1].any(beside => {
+    neighbor = @mirrors.get(beside) else return false
+    reach = neighbor.diameter / 2.0 * @pixels_per_mm + label_size.y
+    (spot - @place(view, neighbor.center)).length() < reach
   })
 }
 

@@ -51,6 +51,7 @@ test "mirrors that hide each other both have a label" {
   scene = Scene.new(path.follow(entering(), up_and_over()), up_and_over())
   [first, second] = scene.labels(each(View.all)) else panic("there are two labels")
   expect first.name == "M1" and second.name == "M2" and is_clear(first.at, second.at)
+  expect drawn(up_and_over(), :top).count("leader") == 2
 }
 
 test "in a crowd, the missed mirror keeps its label" {
@@ -59,4 +60,12 @@ test "in a crowd, the missed mirror keeps its label" {
   mirrors[37].facing = mirrors[36].facing
   labels = Scene.new(path.follow(entering(), mirrors), mirrors).labels(:side)
   expect labels.size < 40 and labels[0].name == "M38"
+}
+
+test "a label keeps off the next mirror" {
+  // From the top, the second mirror lies just behind the first.
+  mirrors = mirrors_for([fold(0.2, 0.0, 1.0), fold(0.0, 1.0, 0.0)])
+  scene = Scene.new(path.follow(entering(), mirrors), mirrors)
+  expect scene.is_on_neighbor(:top, 0, scene.label_choices(:top, 0)[0].at)
+  expect not scene.is_on_neighbor(:top, 0, scene.labels(:top)[0].at)
 }
