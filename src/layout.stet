@@ -17,6 +17,7 @@ const slack_degrees = 0.1
 // Beyond these sizes, rounding would show in the report's thousandths of a millimeter.
 type Position = [F64; 3] where it.all(part => part.abs() <= 1e9), "must be from -1e9 to 1e9"
 type Diameter = F64 where 0.001 <= it <= 1e9, "must be from 0.001 to 1e9"
+type Radius = F64 where it.abs() <= 1e9, "must be from -1e9 to 1e9, or left out for a flat mirror"
 
 data LayoutEntry { beam: BeamEntry, mirrors: List<MirrorEntry> }
 data BeamEntry { position: Position, direction: [F64; 3], up: [F64; 3], right: [F64; 3] }
@@ -26,7 +27,7 @@ data MirrorEntry {
   azimuth: F64,
   elevation: F64,
   diameter: Diameter = 25.4,
-  radius_of_curvature: F64?,
+  radius_of_curvature: Radius?,
 }
 
 LayoutEntry is Json

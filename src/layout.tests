@@ -64,9 +64,14 @@ test "a mistake in a mirror is reported with its index" {
   expect problem(`"azimuth": 90, `, "") == "mirror 2: azimuth: is needed"
   expect problem("180", each("1e999", `"NaN"`)).starts_with("mirror 1: azimuth: ")
   expect problem("-200", each("0", "24.9", "-24.9")).starts_with("mirror 2: radius_of_curvature: ")
-  expect problem("-200", each("25", "-25", "1e308")) == "none"
+  expect problem("-200", each("25", "-25", "1e9")) == "none"
 }
 
 test "a misspelled field doesn't quietly make a mirror flat" {
   expect problem("radius_of_curvature", "radius").starts_with("mirror 2: radius: ")
+}
+
+test "a radius whose focal length could overflow is refused" {
+  expect problem("-200", each("1e308", "-1.1e9"))
+    == "mirror 2: radius_of_curvature: must be from -1e9 to 1e9, or left out for a flat mirror"
 }

@@ -84,3 +84,49 @@ test "a drawing that can't be saved is an error" with scenarios {
     }
   })
 }
+
+table Offset | text: Str {
+  zero       | "0"
+  tiny       | "1e-300"
+  small      | "-0.0005"
+  usual      | "100"
+  far        | "1e9"
+  far_back   | "-1e9"
+}
+
+table Tilt | text: Str {
+  level    | "0"
+  half     | "45"
+  grazing  | "90.000001"
+  square   | "90"
+  oblique  | "135"
+  around   | "180"
+  huge     | "1e300"
+}
+
+table Shape  | fields: Str {
+  flat       | `"diameter": 1e9`
+  speck      | `"diameter": 0.001, "radius_of_curvature": 0.0005`
+  bowl       | `"diameter": 200, "radius_of_curvature": 100`
+  dome       | `"diameter": 1e9, "radius_of_curvature": -5e8`
+  shallow    | `"diameter": 1e9, "radius_of_curvature": 1e9`
+  shallowest | `"radius_of_curvature": -1e9`
+}
+
+data OddMirror { x: Offset, y: Offset, azimuth: Tilt, elevation: Tilt, shape: Shape }
+
+fn OddMirror.json(self) -> Text {
+  "\{\"position\": [{@x.text}, {@y.text}, 0], \"azimuth\": {@azimuth.text}, "
+    + "\"elevation\": {@elevation.text}, {@shape.fields}}"
+}
+
+test "extreme layouts give finite numbers" (odd: [OddMirror; 3]) {
+  (beam, _) = periscope.cut_text(`"mirrors"`)
+  for count in 0..=3 {
+    listed = odd[..count].map(each_mirror => each_mirror.json()).join(",")
+    given = layout.parse("{beam}\"mirrors\": [{listed}]}")
+    traced = path.follow(given.beam, given.mirrors)
+    output = (report.text(traced) + sheet.draw(traced, given.mirrors)).replace("at infinity", "")
+    expect not output.lower_ascii().contains("nan") and not output.lower_ascii().contains("inf")
+  }
+}
