@@ -14,3 +14,15 @@
 4. The rotation that I read is above -180 and at most 180 degrees.
 5. The rotation and the line foci are the ones that real rays beside the central one would show.
 6. A trace that stopped early never gives me a rotation or an astigmatism as if it had finished.
+
+## Other rules
+- Only the next mirror in the list can be hit. The others never block the beam.
+- A mirror is missed if the ray passes outside its rim, strikes its back first, or meets it edge on (within 1e-9 radians). It's also missed if it's less than 1e-6 mm ahead, so a beam can't start on its first mirror. The rim itself counts as a hit.
+- Coordinates and radii of curvature are within ±1e9 mm, and diameters are from 0.001 to 1e9 mm, so that rounding and overflow stay out of the report. A radius of curvature is at least half the diameter in size.
+- An unknown field is refused, so that a misspelled one can't make a mirror flat.
+- The entering frame is squared up before it's traced: `direction` is kept, and then `up` as nearly as it can be. `right` may be on either side. Mirrored is relative to the frame that entered.
+- A focus more than 1e9 mm away is at infinity. Two foci count as one if they're under 0.0005 mm or 1e-9 D apart.
+- Astigmatism in millimeters is left out if a line focus is at infinity, and in diopters if one is on the last mirror. If both happen, it's "unbounded".
+- A line focus's angle is above -90° and at most 90°.
+- The three views share one scale. In a crowd, a mirror's label is left out if it has no room, but never that of the missed mirror.
+- `--svg` refuses the file that's named as the layout. If the drawing can't be saved, no report is printed.
