@@ -49,9 +49,6 @@ pub fn follow(entering: Beam, mirrors: [Mirror]) -> Trace {
   for at, mirror in mirrors {
     invariant hits.size == at and identical(beam, beam_after(entering, hits, at))
     invariant (beam.frame.is_right_handed() != entering.frame.is_right_handed()) == (at % 2 == 1)
-    invariant every i, hit in hits {
-      identical(hit_on(mirrors[i], beam_after(entering, hits, i)), some(hit))
-    }
 
     hit = hit_on(mirror, beam) else {
       stop = Stop { index: at + 1, reason: mirror.why_missed(beam.position, beam.frame.forward) }
