@@ -6,6 +6,7 @@ import extra/space
 
 pub type Vector = Vec3<F64>
 
+// A unit vector. `is_small` follows from its length, and gives the proofs a range for each part.
 pub type Direction = Vector where is_small(it) and (it.dot(it) - 1.0).abs() <= 1e-14
 
 fn is_small(v: Vector) -> Bool {
@@ -90,6 +91,8 @@ pub fn Frame.reflected(self, normal: Direction) -> Frame {
   proof normalizing_keeps_angle(forward, up)
   Frame.squared(normalized(forward), up, not @is_right_handed())
 }
+
+// These lemmas bound the rounding in each step above.
 
 proof fn bouncing_keeps_dot(a: Direction, b: Direction, normal: Direction) {
   claim (bounced(a, normal).dot(bounced(b, normal)) - a.dot(b)).abs() <= 1e-6
