@@ -1,4 +1,5 @@
 // Values and comparisons that several modules' tests share.
+import random { Rng }
 import vectors { vec3 }
 import ./frame { Direction, Frame, Vector }
 import ./mirror { Mirror }
@@ -21,6 +22,14 @@ pub fn along_x() -> Frame {
 pub data Heading { x: i8, y: i8, z: i8 } where x != 0 or y != 0 or z != 0
 
 pub fn Heading.direction(self) -> Direction { toward(F64(@x), F64(@y), F64(@z)) }
+
+// Generated values lean toward ties, such as a ray exactly on a rim, where rounding lets a model
+// and the code differ. These two are spread evenly, and each tie has a test of its own.
+pub fn between(edit rng: Rng, low: F64, high: F64) -> F64 { low + (high - low) * rng.float() }
+
+pub fn any_direction(edit rng: Rng) -> Direction {
+  toward(rng.float() - 0.5, rng.float() - 0.5, rng.float() - 0.5)
+}
 
 // Starts at the origin.
 pub fn entering() -> Beam { Beam { position: vec3(0.0, 0.0, 0.0), frame: along_x() } }

@@ -1,4 +1,5 @@
-import ./helpers { Heading, is_near, toward }
+import random
+import ./helpers { Heading, any_direction, between, is_near, toward }
 
 // Stands at the origin, and faces up.
 fn dish(curvature: F64, diameter: F64 = 12.0) -> Mirror {
@@ -13,6 +14,7 @@ fn Mirror.miss(self, origin: Vector, forward: Direction) -> Miss? {
 
 expect facing_from_tilt(each(90.0, -270.0, 450.0), 0.0) == vec3(0.0, 1.0, 0.0)
 expect facing_from_tilt(1e300, -90.0) == vec3(0.0, 0.0, -1.0)
+expect is_near(facing_from_tilt(90.0, 1e20), facing_from_tilt(90.0, 280.0))
 expect is_near(facing_from_tilt(180.0, 45.0), toward(-1.0, 0.0, 1.0))
 
 test "a flat mirror is hit as far out as its rim, and no further" {
@@ -48,6 +50,22 @@ test "a mirror isn't reached if it's behind the ray, under its start or edge on"
   expect dish(0.0).miss(vec3(-50.0, 0.0, each(0.0, 1.0)), toward(1.0, 0.0, 0.0)) == :never_reached
 }
 
+test "a mirror is edge on within 1e-9 radians, and no further" {
+  (slope, at_center, beside) = each(
+    (0.99e-9, some(Miss.never_reached), Miss.never_reached),
+    (1.01e-9, none, :outside_rim(2.0)),
+  )
+  grazing = toward(1.0, 0.0, -slope)
+  expect dish(each(0.0, -1e-9)).miss(grazing * -64.0, grazing) == at_center
+  expect dish(0.0).miss(grazing * -64.0 + vec3(0.0, 8.0, 0.0), grazing) == beside
+}
+
+test "a mirror has to be 1e-6 mm ahead" {
+  mirror = dish(each(0.0, 0.1, -0.1))
+  expect mirror.meet(vec3(0.0, 0.0, 1e-6), down())?.distance == 1e-6
+  expect mirror.miss(vec3(0.0, 0.0, 0.99e-6), down()) == :never_reached
+}
+
 test "a ray that's aimed at a point of the face meets it there" (
   facing: Heading,
   arrival: Heading,
@@ -68,4 +86,73 @@ test "a ray that's aimed at a point of the face meets it there" (
   forward = frame.direction_of(arrival.direction() * 0.85 - mirror.facing) else panic("not zero")
   contact = mirror.meet(target - forward * 100.0, forward) else panic("it's hit")
   expect is_near(contact.point, target) and contact.distance.is_near(100.0, 1e-9)
+}
+
+// The model uses a sphere's usual equation, about its middle, and shares no code with `meet`.
+type Outcome = hit(point: Vector, normal: Vector) | missed(Miss)
+
+fn plain_outcome(mirror: Mirror, origin: Vector, forward: Vector) -> Outcome {
+  half_width = mirror.diameter / 2.0
+  if mirror.curvature == 0.0 {
+    point =
+      crossing(origin, forward, mirror.center, mirror.facing) else return :missed(:never_reached)
+    excess = (point - mirror.center).length() - half_width
+    if excess > 0.0 { return :missed(:outside_rim(excess)) }
+    return touch(point, mirror.facing, forward)
+  }
+
+  radius = 1.0 / mirror.curvature
+  middle = mirror.center + mirror.facing * radius
+  rim_cosine = (1.0 - (half_width / radius).powi(2)).sqrt()
+  to_closest = (middle - origin).dot(forward)
+  half_chord = (radius * radius - (origin + forward * to_closest - middle).length_squared()).sqrt()
+  for distance in [to_closest - half_chord, to_closest + half_chord] {
+    point = origin + forward * distance
+    normal = (middle - point) / radius
+    if distance > 0.0 and normal.dot(mirror.facing) >= rim_cosine {
+      return touch(point, normal, forward)
+    }
+  }
+
+  rim_middle = middle - mirror.facing * (radius * rim_cosine)
+  point = crossing(origin, forward, rim_middle, mirror.facing) else return :missed(:never_reached)
+  excess = (point - rim_middle).length() - half_width
+  :missed(if excess > 0.0 { :outside_rim(excess) } else { :never_reached })
+}
+
+fn crossing(origin: Vector, forward: Vector, on_plane: Vector, normal: Vector) -> Vector? {
+  distance = (on_plane - origin).dot(normal) / forward.dot(normal)
+  if distance > 0.0 { origin + forward * distance } else { none }
+}
+
+fn touch(point: Vector, normal: Vector, forward: Vector) -> Outcome {
+  if normal.dot(forward) < 0.0 { :hit(point, normal) } else { :missed(:back) }
+}
+
+test "rays from all around, and from inside a bowl, end as a plain model says" (seed: u64) {
+  var rng = random.new(seed)
+  for _ in 0..100 {
+    // From flat to a whole hemisphere, either way. The model loses precision on a shallower sphere.
+    sign = if rng.below(2) == 0 { 1.0 } else { -1.0 }
+    curvature = if rng.below(4) == 0 { 0.0 } else { between(edit rng, 0.001, 0.1) * sign }
+    center = any_direction(edit rng) * 500.0
+    mirror = Mirror { center, facing: any_direction(edit rng), diameter: 20.0, curvature }
+    origin = center + any_direction(edit rng) * between(edit rng, 1.0, 30.0)
+    aim = center + any_direction(edit rng) * between(edit rng, 0.0, 15.0) - origin
+    forward = toward(aim.x, aim.y, aim.z)
+
+    match plain_outcome(mirror, origin, forward) {
+      :hit(point, normal) => {
+        expect mirror.meet(origin, forward) is some(contact)
+          and is_near(contact.point, point, 1e-5)
+          and is_near(contact.normal, normal, 1e-5)
+          and contact.distance.is_near((point - origin).length(), 1e-5)
+      }
+      :missed(:outside_rim(expected)) => {
+        expect mirror.miss(origin, forward) is some(:outside_rim(excess))
+          and (excess - expected).abs() <= 1e-5 * (1.0 + expected)
+      }
+      :missed(reason) => expect mirror.miss(origin, forward) == reason
+    }
+  }
 }
