@@ -21,7 +21,7 @@
 - Coordinates and radii of curvature are within ±1e9 mm, and diameters are from 0.001 to 1e9 mm, so that rounding and overflow stay out of the report. A radius of curvature is at least half the diameter in size.
 - An unknown field is refused, so that a misspelled one can't make a mirror flat.
 - The entering frame is squared up before it's traced: `direction` is kept, and then `up` as nearly as it can be. `right` may be on either side. Mirrored is relative to the frame that entered.
-- A focus more than 1e9 mm away is at infinity. Two foci count as one if they're under 0.0005 mm or 1e-9 D apart.
+- A focus more than 1e9 mm away is at infinity. Two foci count as one if they're under 0.0005 mm or 1e-9 D apart, and that one is at infinity only if both are.
 - Astigmatism in millimeters is left out if a line focus is at infinity, and in diopters if one is on the last mirror. If both happen, it's "unbounded".
 - A line focus's angle is above -90° and at most 90°.
 - The three views share one scale. In a crowd, a mirror's label is left out if it has no room, but never that of the missed mirror.

@@ -96,7 +96,9 @@ fn Wavefront.reflect(edit self, hit: Hit) {
 fn Wavefront.focus(self, carried: Frame) -> Focus {
   [a, b] = @to_foci
   if is_at_infinity(a) and is_at_infinity(b) { return :collimated }
-  if (a - b).abs() < least_gap or (1.0 / a - 1.0 / b).abs() < least_vergence { return :point(a) }
+  if (a - b).abs() < least_gap or (1.0 / a - 1.0 / b).abs() < least_vergence {
+    return :point(if is_at_infinity(a) { b } else { a })
+  }
 
   // A section narrows the beam to a line that lies across that section.
   of_a = line_focus(a, @axis.perpendicular(), carried)

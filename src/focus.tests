@@ -1,5 +1,5 @@
 import vectors { vec3 }
-import ./helpers { Fold, Heading, entering, fold, mirrors_for, trace_of }
+import ./helpers { Fold, Heading, along_x, entering, fold, mirrors_for, trace_of }
 import ./mirror { Mirror }
 import ./path { Beam }
 
@@ -70,6 +70,43 @@ test "a mirror at a line focus gives the same beam as one that's just beside it"
   beside = lines_after([first, fold(1.0, 0.0, 1.0, 0.01, distance: 128.0 + 1e-8)])
   expect is_about(at.first.distance, 0.0) and at.diopters() is none
   expect is_about(at.gap(), beside.gap() else panic("both foci are near"))
+}
+
+fn focus_at(a: F64, b: F64) -> Focus {
+  Wavefront { axis: vec2(1.0, 0.0), to_foci: [a, b] }.focus(along_x())
+}
+
+test "a focus is at infinity beyond 1e9 mm, ahead or behind" {
+  sign = each(1.0, -1.0)
+  expect focus_at(sign * 1e9, sign * 1e9) == :point(sign * 1e9)
+  expect focus_at(sign * 1.000001e9, each(1.000001e9, -1.000001e9)) == :collimated
+}
+
+test "a line focus at infinity comes second" {
+  (near, far) = (each(1e8, -1e8), each(1.000001e9, -1.000001e9))
+  expect each(focus_at(near, far), focus_at(far, near)) is :lines(found)
+    and found.first.distance == near
+    and found.second.distance is none
+}
+
+test "two foci are one if they're under 0.0005 mm or 1e-9 D apart" {
+  expect focus_at(100.0, 100.00049) is :point(_) and focus_at(100.0, 100.00051) is :lines(_)
+
+  // At a kilometer, a millimeter is 1e-9 D.
+  expect focus_at(1e6, 1e6 + 0.99) is :point(_) and focus_at(1e6, 1e6 + 1.01) is :lines(_)
+}
+
+test "a focus is on the last mirror within 0.0005 mm" {
+  expect focus_at(each(0.00049, -0.00049), 100.0) is :lines(on) and on.diopters() is none
+  expect focus_at(each(0.00051, -0.00051), 100.0) is :lines(off) and off.diopters() is not none
+}
+
+test "two foci that count as one, on either side of 1e9 mm, are given as the nearer" {
+  // They're 76 m either side. The fold's plane decides which section has the further one.
+  off_axis = space.direction_from_degrees(2.0)
+  (y, z) = each((off_axis.y, 0.0), (0.0, off_axis.y))
+  folds = [fold(-off_axis.x, y, z, -1e-9), fold(1.0, 0.0, 0.0, distance: 5e8)]
+  expect after(trace_of(folds)) is some(:point(distance)) and distance.is_near(-999_923_848.0, 1.0)
 }
 
 // The model is a real ray, which knows nothing of frames or wavefronts.
