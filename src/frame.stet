@@ -39,6 +39,21 @@ fn reflection(normal: Vector) -> space.Mat3<F64> {
 
 fn bounced(v: Vector, normal: Vector) -> Vector { reflection(normal).apply(v) }
 
+// The law of reflection: the part along the normal is reversed, and the rest is kept.
+spec fn mirror_image(v: Vector, normal: Vector) -> Vector { v - normal * (2.0 * v.dot(normal)) }
+
+pub spec fn is_within(a: Vector, b: Vector, tolerance: F64) -> Bool {
+  (a.x - b.x).abs() <= tolerance
+    and (a.y - b.y).abs() <= tolerance
+    and (a.z - b.z).abs() <= tolerance
+}
+
+pub spec fn is_reflection(leaving: Frame, arriving: Frame, normal: Vector) -> Bool {
+  is_within(leaving.forward, mirror_image(arriving.forward, normal), 1e-9)
+    and is_within(leaving.up, mirror_image(arriving.up, normal), 1e-9)
+    and is_within(leaving.right, mirror_image(arriving.right, normal), 1e-9)
+}
+
 pub type Frame {
   pub readonly forward: Direction,
   pub readonly up: Direction,
@@ -48,6 +63,10 @@ pub type Frame {
   claim @forward.dot(@up).abs() <= 1e-12
   claim @forward.dot(@right).abs() <= 1e-12
   claim @up.dot(@right).abs() <= 1e-12
+  claim identical(
+    @right,
+    if @is_right_handed() { @forward.cross(@up) } else { @up.cross(@forward) },
+  )
 
 // Whether `right` is on the right of someone who looks along `forward` with their head toward `up`.
 pub fn Frame.is_right_handed(self) -> Bool { @forward.cross(@up).dot(@right) > 0.0 }
@@ -56,6 +75,8 @@ pub fn Frame.is_right_handed(self) -> Bool { @forward.cross(@up).dot(@right) > 0
 pub fn Frame.squared(forward: Direction, rough_up: Vector, is_right_handed: Bool) -> Frame {
   proved require forward.dot(rough_up).abs() <= 0.1, (rough_up.dot(rough_up) - 1.0).abs() <= 0.001
   claim result.is_right_handed() == is_right_handed
+  claim identical(result.forward, forward)
+  claim identical(result.up, normalized(across(rough_up, forward)))
 
   prove is_small(rough_up)
   level = across(rough_up, forward)
@@ -70,6 +91,7 @@ pub fn Frame.squared(forward: Direction, rough_up: Vector, is_right_handed: Bool
   proof length_is_near_one(up)
   proof length_is_near_one(right)
   proof crosses_are_opposite(forward, up)
+  prove (forward.cross(up).dot(right) > 0.0) == is_right_handed
   Frame { forward, up, right }
 }
 
@@ -83,6 +105,7 @@ pub fn Frame.upright(forward: Direction, rough_up: Vector, is_right_handed: Bool
 // Returns the frame after a mirror whose surface has this normal where the ray meets it. The frame
 // is squared again each time, so that rounding can't build up along a long path.
 pub fn Frame.reflected(self, normal: Direction) -> Frame {
+  claim is_reflection(result, self, normal)
   claim result.is_right_handed() != @is_right_handed()
 
   proof bouncing_keeps_dot(@forward, @forward, normal)
@@ -91,5 +114,9 @@ pub fn Frame.reflected(self, normal: Direction) -> Frame {
   forward = bounced(@forward, normal)
   up = bounced(@up, normal)
   proof normalizing_keeps_angle(forward, up)
-  Frame.squared(normalized(forward), up, not @is_right_handed())
+  leaving = Frame.squared(normalized(forward), up, not @is_right_handed())
+  proof forward_is_reflected(@forward, normal)
+  proof up_is_reflected(@up, normal, normalized(forward))
+  proof right_is_reflected(self, leaving, normal)
+  leaving
 }
