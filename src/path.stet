@@ -4,12 +4,15 @@ import ./mirror { Contact, Mirror, Miss }
 
 pub data Beam { position: Vector, frame: Frame }
 
-pub data Hit {
-  mirror: Mirror,
-  arriving: Beam,  // The beam where it set out for this mirror.
-  contact: Contact,
-  leaving: Beam,
+pub type Hit {
+  pub readonly mirror: Mirror,
+  pub readonly arriving: Beam,  // The beam where it set out for this mirror.
+  pub readonly contact: Contact,
+  pub readonly leaving: Beam,
 }
+  // The beam leaves from the point of contact, reflected in the normal there.
+  claim identical(@leaving.position, @contact.point)
+  claim frame.is_reflection(@leaving.frame, @arriving.frame, @contact.normal)
 
 // The index counts from 1.
 pub data Stop { index: Int, reason: Miss }
@@ -34,6 +37,11 @@ pub fn follow(entering: Beam, mirrors: [Mirror]) -> Trace {
   claim result.hits.size <= mirrors.size
   claim every i, hit in result.hits {
     identical(hit_on(mirrors[i], beam_after(entering, result.hits, i)), some(hit))
+  }
+
+  claim every i, hit in result.hits {
+    identical(hit.mirror, mirrors[i])
+      and identical(hit.arriving, beam_after(entering, result.hits, i))
   }
 
   claim identical(result.entering, entering)
@@ -66,6 +74,13 @@ fn hit_on(mirror: Mirror, arriving: Beam) -> Hit? {
   claim (result is none) == (mirror.meet(arriving.position, arriving.frame.forward) is none)
   claim if result is some(hit) {
     hit.leaving.frame.is_right_handed() != arriving.frame.is_right_handed()
+  }
+
+  // With the claims on Hit, this says where the beam leaves from, and which way.
+  claim if result is some(hit) {
+    identical(hit.mirror, mirror)
+      and identical(hit.arriving, arriving)
+      and identical(some(hit.contact), mirror.meet(arriving.position, arriving.frame.forward))
   }
 
   contact = try mirror.meet(arriving.position, arriving.frame.forward)
