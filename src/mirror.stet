@@ -41,8 +41,24 @@ pub fn Mirror.rim_center(self) -> Vector { @center + @facing * @sag(@diameter / 
 
 // Returns where a ray first touches the mirror, if that's on the side that reflects.
 pub fn Mirror.meet(self, origin: Vector, forward: Direction) -> Contact? {
+  claim if result is some(contact) {
+    contact.normal.dot(forward) < 0.0 and contact.distance >= 1e-6
+  }
+
+  // The contact is on the ray, to better than the report shows, at any size that a layout allows.
+  claim if result is some(contact) and is_in_reach(origin, @center, contact.distance) {
+    frame.is_within(contact.point, origin + forward * contact.distance, 1e-4)
+  }
+
   contact = try @first_contact(origin, forward)
   if contact.normal.dot(forward) < 0.0 { contact } else { none }
+}
+
+// These limits are wider than any leg of a layout, whose centers and diameters are within 1e9 mm.
+spec fn is_in_reach(origin: Vector, center: Vector, distance: F64) -> Bool {
+  frame.is_within(origin, Vec3.zero(), 2e9)
+    and frame.is_within(center, Vec3.zero(), 2e9)
+    and distance <= 1e10
 }
 
 // Explains a ray for which `meet` found nothing.
@@ -61,6 +77,11 @@ pub fn Mirror.why_missed(self, origin: Vector, forward: Direction) -> Miss {
 // Measured from the center, the surface is the points p with curvature * p·p = 2 * p·facing. Unlike
 // a sphere's usual equation, that stays accurate as the mirror flattens.
 fn Mirror.first_contact(self, origin: Vector, forward: Direction) -> Contact? {
+  claim if result is some(contact) { contact.distance >= 1e-6 }
+  claim if result is some(contact) and is_in_reach(origin, @center, contact.distance) {
+    frame.is_within(contact.point, origin + forward * contact.distance, 1e-4)
+  }
+
   // Solving from the ray's nearest point to the center keeps a long leg from costing precision.
   to_nearest = (@center - origin).dot(forward)
   nearest = origin - @center + forward * to_nearest
@@ -80,6 +101,12 @@ fn Mirror.first_contact(self, origin: Vector, forward: Direction) -> Contact? {
   offset = nearest + forward * t
   normal =
     frame.direction_of(@facing - offset * @curvature) else panic("the point is on the sphere")
+  prove if is_in_reach(origin, @center, to_nearest + t) {
+    frame.is_within(@center + offset, origin + forward * (to_nearest + t), 1e-4)
+  } by {
+    stays_on_ray(origin, @center, forward, to_nearest, t)
+  }
+
   Contact { point: @center + offset, normal, distance: to_nearest + t }
 }
 
@@ -87,4 +114,20 @@ fn Mirror.first_contact(self, origin: Vector, forward: Direction) -> Contact? {
 fn Mirror.covers(self, offset: Vector) -> Bool {
   is_on_near_half = @curvature * offset.dot(@facing) <= 1.0
   is_on_near_half and frame.across(offset, @facing).length() <= @diameter / 2.0
+}
+
+// Going by way of the center only adds rounding.
+proof fn stays_on_ray(origin: Vector, center: Vector, forward: Direction, to_nearest: F64, t: F64) {
+  require is_in_reach(origin, center, to_nearest + t), to_nearest + t >= 0.0
+  require identical(to_nearest, (center - origin).dot(forward))
+  claim frame.is_within(
+    center + (origin - center + forward * to_nearest + forward * t),
+    origin + forward * (to_nearest + t),
+    1e-4,
+  )
+
+  prove origin.x.abs() <= 2.1e9 and origin.y.abs() <= 2.1e9 and origin.z.abs() <= 2.1e9
+  prove center.x.abs() <= 2.1e9 and center.y.abs() <= 2.1e9 and center.z.abs() <= 2.1e9
+  prove to_nearest.abs() <= 1.3e10
+  prove t.abs() <= 2.4e10
 }
