@@ -52,6 +52,7 @@ pub fn focal_lengths(hit: Hit) -> FocalLengths? {
 // Returns none if the beam didn't get through.
 pub fn after(traced: Trace) -> Focus? {
   claim (result is none) == (traced.stop is not none)
+  claim if result is some(found) { keeps_limits(found) }
 
   if traced.stop is not none { return none }
 
@@ -62,6 +63,20 @@ pub fn after(traced: Trace) -> Focus? {
   }
 
   wavefront.focus(traced.leaving.frame)
+}
+
+// No distance is beyond 1e9 mm, and two line foci are in order and at least 0.0005 mm apart. The
+// numbers are written out, so that a slip in a constant above is caught. It doesn't rule out a NaN.
+spec fn keeps_limits(found: Focus) -> Bool {
+  match found {
+    :collimated => true
+    :point(distance) => not (distance.abs() > 1e9)
+    :lines(both) => {
+      first = both.first.distance else return false
+      second = both.second.distance else return not (first.abs() > 1e9)
+      not (first.abs() > 1e9 or second.abs() > 1e9 or second - first < 0.0004999)
+    }
+  }
 }
 
 // A wavefront has two principal sections, one along `axis` and one across it, and each has its own
@@ -94,6 +109,8 @@ fn Wavefront.reflect(edit self, hit: Hit) {
 }
 
 fn Wavefront.focus(self, carried: Frame) -> Focus {
+  claim keeps_limits(result)
+
   [a, b] = @to_foci
   if is_at_infinity(a) and is_at_infinity(b) { return :collimated }
   if (a - b).abs() < least_gap or (1.0 / a - 1.0 / b).abs() < least_vergence {

@@ -25,7 +25,12 @@ pub fn Rotation.of_line(self) -> Rotation {
   Rotation { millidegrees: 90_000 - (90_000 - @millidegrees).floor_mod(180_000) }
 }
 
-pub fn Rotation.degrees(self) -> F64 { F64(@millidegrees) / 1000.0 }
+pub fn Rotation.degrees(self) -> F64 {
+  claim -179.9991 <= result <= 180.0
+  claim (result * 1000.0 - F64(@millidegrees)).abs() <= 1e-6
+
+  F64(@millidegrees) / 1000.0
+}
 
 pub data Image {
   viewer: Frame,
