@@ -31,6 +31,15 @@ test "a layout is read from a file or from standard input" with scenarios {
   })
 }
 
+test "a hit off center is measured along the mirror's face" with scenarios {
+  // 3 mm to the side, and 4 mm up on a face that leans at 45°, is the square root of 9 + 32.
+  input = periscope.replace("[0, 0, 0]", "[0, 3, 4]")
+  with_tool(() => {
+    expect run_command("", input: input).stdout.lines()[0]
+      == "Mirror 1: hit at (154.000, 3.000, 4.000), 6.403 mm off center, incidence 45.000°"
+  })
+}
+
 test "a miss names the mirror, and gives no image" with scenarios {
   (before, after, reason) = each(
     ("[150, 0, 120]", "[180, 0, 120]", "the ray passes 5.000 mm outside its rim"),

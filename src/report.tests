@@ -1,5 +1,7 @@
-import ./helpers { Fold, Heading, fold, trace_of }
+import random { Rng }
+import ./helpers { Fold, Heading, any_direction, between, fold, trace_of }
 import ./image { Rotation }
+import ./layout
 
 expect fixed(each(-0.0, -0.0004, 0.0004), 3) == "0.000"
 expect fixed(-0.0006, 3) == "-0.001"
@@ -56,4 +58,114 @@ test "with one focus on the last mirror and one at infinity, neither measure is 
     "Line focus:   0.000 mm after the last mirror, lying 90.000° clockwise",
     "Line focus:   at infinity, lying 0.000° clockwise",
   ]
+}
+
+test "a layout with no mirrors has no blank line above its image" {
+  expect text(trace_of([])).starts_with("Reflections:  0\n")
+}
+
+// The model starts from the answer. It picks each point of contact and the normal there, and then
+// writes a layout whose mirrors fit them, so it needs none of the program's geometry.
+data PlainBeam { at: Vector, forward: Vector, up: Vector, right: Vector }
+data Line { label: Text, numbers: List<F64>, places: Int = 3 }
+
+fn unit(v: Vector) -> Vector { v / v.length() }
+fn parts(v: Vector) -> List<F64> { [v.x, v.y, v.z] }
+
+fn either_sign(edit rng: Rng) -> F64 {
+  if rng.below(2) == 0 { 1.0 } else { -1.0 }
+}
+
+fn any_beam(edit rng: Rng) -> PlainBeam {
+  forward = any_direction(edit rng)
+  up = unit(forward.cross(any_direction(edit rng)))
+  right = forward.cross(up) * either_sign(edit rng)
+  PlainBeam { at: any_direction(edit rng) * 300.0, forward, up, right }
+}
+
+// Reflects the beam in a new mirror, which it hits off center, and returns that mirror's JSON.
+fn add_mirror(edit beam: PlainBeam, index: Int, edit expected: List<Line>, edit rng: Rng) -> Text {
+  point = beam.at + beam.forward * between(edit rng, 20.0, 200.0)
+  normal = unit(any_direction(edit rng) * 0.95 - beam.forward)
+  cosine = -normal.dot(beam.forward)
+  off_center = between(edit rng, 0.0, 12.0)
+  aside = unit(normal.cross(any_direction(edit rng))) * off_center
+  expected.push(Line {
+    label: "Mirror {index}: hit at",
+    numbers: parts(point) + [off_center, cosine.acos().to_degrees()],
+  })
+
+  var center = point + aside, facing = normal, shape = ""
+  if rng.below(2) == 0 {
+    radius = between(edit rng, 100.0, 2000.0) * either_sign(edit rng)
+    facing = normal * (1.0 - (off_center / radius).powi(2)).sqrt() + aside / radius
+    center = point + (normal - facing) * radius
+    shape = ", \"radius_of_curvature\": {radius}"
+    diopters = 2000.0 / radius.abs() * (1.0 / cosine - cosine)
+    expected.push(Line {
+      label: "  focal length",
+      numbers: [radius / 2.0 * cosine, radius / 2.0 / cosine, diopters],
+    })
+  }
+
+  [forward, up, right] = [beam.forward, beam.up, beam.right].map(
+    axis => axis - normal * (2.0 * axis.dot(normal))
+  ) else panic("there are three")
+  beam = PlainBeam { at: point, forward, up, right }
+  azimuth = facing.y.atan2(facing.x).to_degrees()
+  elevation = facing.z.atan2(facing.xy().length()).to_degrees()
+  "\{\"position\": {parts(center)}, \"azimuth\": {azimuth}, \"elevation\": {elevation}{shape}}"
+}
+
+fn plain_image(entering: PlainBeam, leaving: PlainBeam, reflections: Int) -> List<Line> {
+  rise = leaving.forward.dot(entering.up)
+  is_vertical = rise.abs() > 1.0.to_radians().cos()
+  head = if is_vertical { entering.forward * -rise } else { entering.up }
+  viewer_right = unit(leaving.forward.cross(head))
+  viewer_up = viewer_right.cross(leaving.forward)
+  turn = leaving.up.dot(viewer_right).atan2(leaving.up.dot(viewer_up)).to_degrees()
+  is_mirrored = entering.forward.cross(entering.up).dot(entering.right)
+      * leaving.forward.cross(leaving.up).dot(leaving.right)
+    < 0.0
+  [
+    Line { label: "", numbers: [] },
+    Line { label: "Reflections:", numbers: [F64(reflections)] },
+    Line { label: "Direction:", numbers: parts(leaving.forward), places: 6 },
+    Line { label: "Image up:", numbers: parts(leaving.up), places: 6 },
+    Line { label: "Image right:", numbers: parts(leaving.right), places: 6 },
+    Line { label: "Viewer's up:", numbers: parts(viewer_up), places: 6 },
+    Line { label: "Mirrored:     {if is_mirrored { "yes" } else { "no" }}", numbers: [] },
+    Line { label: "Rotation:", numbers: [if turn < -179.9995 { turn + 360.0 } else { turn }] },
+  ]
+}
+
+fn Line.is_printed_as(self, printed: Str) -> Bool {
+  rest = printed.strip_prefix(@label) else return false
+  bare = rest.replace("°", "")
+  numbers = bare.words().filter_map(word => word.trim_chars(ascii_set("(),")).to_float())
+  rounding = 0.501 * 0.1.powi(@places)
+  numbers.size == @numbers.size
+    and List
+      .filled_by(numbers.size, at => numbers[at] - @numbers[at])
+      .all(error => error.abs() <= rounding)
+}
+
+test "from any beam's JSON, the hits and the image are printed as a plain model says" (seed: u64) {
+  var rng = random.new(seed), expected = List<Line>(), listed = List<Text>()
+  start = any_beam(edit rng)
+  var beam = copy start
+  for index in 1..=1 + rng.below(5) {
+    listed.push(add_mirror(edit beam, index, edit expected, edit rng))
+  }
+
+  expected.append(plain_image(start, beam, listed.size))
+
+  given = layout.parse("""
+    \{"beam": \{"position": {parts(start.at)}, "direction": {parts(start.forward * 3.0)},
+               "up": {parts(start.up * 0.2)}, "right": {parts(start.right)}},
+     "mirrors": [{listed.join(", ")}]}
+    """)
+  report = text(path.follow(given.beam, given.mirrors))
+  printed = report.lines()
+  for at, line in expected { expect line.is_printed_as(printed[at]) }
 }
