@@ -72,6 +72,22 @@ test "a mirror at a line focus gives the same beam as one that's just beside it"
   expect is_about(at.gap(), beside.gap() else panic("both foci are near"))
 }
 
+test "a layout that's scaled up has its foci scaled up, however weak its mirrors become" {
+  (small, large) = (lines_after(skew_folds(1.0)), lines_after(skew_folds(100_000.0)))
+  for (near, far) in [(small.first, large.first), (small.second, large.second)] {
+    expect is_about(near.distance, (far.distance else panic("it's within 1e9 mm")) / 100_000.0)
+    expect is_about(near.along.dot(far.along), 1.0)
+  }
+}
+
+// Neither mirror's plane of incidence is along or across the other's.
+fn skew_folds(scale: F64) -> List<Fold> {
+  [
+    fold(0.0, 1.0, 0.0, 0.001 / scale, 100.0 * scale),
+    fold(1.0, 0.0, 2.0, 0.002 / scale, 100.0 * scale),
+  ]
+}
+
 fn focus_at(a: F64, b: F64) -> Focus {
   Wavefront { axis: vec2(1.0, 0.0), to_foci: [a, b] }.focus(along_x())
 }

@@ -47,6 +47,14 @@ test "the viewer tips their head only within a degree of the vertical" {
   expect is_near(leaning.up, toward(0.0, -1.0, 0.018))
 }
 
+test "the vertical is the entering up, and not z" {
+  on_its_side = Frame.squared(toward(0.0, 0.0, 1.0), toward(0.0, 1.0, 0.0), is_right_handed: true)
+  sign = each(1.0, -1.0)
+  leaving = on_its_side.reflected(toward(0.0, sign, -1.0))
+  expect is_near(viewer_of(on_its_side, leaving).up, vec3(0.0, 0.0, -sign))
+  expect is_near(viewer_of(on_its_side, along_x()).up, vec3(0.0, 1.0, 0.0))
+}
+
 test "which hand the entering frame has doesn't change the image" (headings: List<Heading>) {
   folds = headings.map(heading => Fold { to: heading.direction() })
   left_handed = Frame.squared(along_x().forward, along_x().up, is_right_handed: false)

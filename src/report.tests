@@ -12,6 +12,13 @@ test "a rotation prints inside its range" {
   expect fixed(Rotation.of_millidegrees(millidegrees).degrees(), 3) == printed
 }
 
+test "every rotation prints as exactly its thousandths of a degree" {
+  for millidegrees in -179_999..=180_000 {
+    printed = fixed(Rotation.of_millidegrees(millidegrees).degrees(), 3)
+    expect printed.replace(".", "").to_int() == millidegrees
+  }
+}
+
 test "the report says mirrored just when the reflections are odd" (headings: List<Heading>) {
   report = text(trace_of(headings.map(heading => Fold { to: heading.direction() })))
   reflections = report.count(": hit at ")
