@@ -75,3 +75,28 @@ test "a radius whose focal length could overflow is refused" {
   expect problem("-200", each("1e308", "-1.1e9"))
     == "mirror 2: radius_of_curvature: must be from -1e9 to 1e9, or left out for a flat mirror"
 }
+
+test "a beam may be 0.1° out of square, and no more" {
+  expect problem("[0, 0, 1]", each("[0.001745, 0, 1]", "[-0.001745, 0, 1]")) == "none"
+  expect problem("[0, 0, 1]", each("[0.001746, 0, 1]", "[-0.001746, 0, 1]"))
+    .starts_with("beam: direction and up must be perpendicular")
+}
+
+test "a coordinate may be 1e9 either way, and no more" {
+  (before, place) = each(("[0, 0, 0]", "beam.position"), ("[5, 6, 7]", "mirror 2: position"))
+  expect problem(before, "[1e9, -1e9, 1e9]") == "none"
+  expect problem(before, each("[1000000001, 0, 0]", "[0, -1000000001, 0]", "[0, 0, 1000000001]"))
+    == "{place}: must be from -1e9 to 1e9"
+}
+
+test "a diameter may be from 0.001 to 1e9, and no more" {
+  flat = `"azimuth": 180`
+  expect problem(flat, `"diameter": ` + each("0.001", "1e9") + ", " + flat) == "none"
+  expect problem(flat, `"diameter": ` + each("0.000999", "1000000001") + ", " + flat)
+    == "mirror 1: diameter: must be from 0.001 to 1e9"
+}
+
+test "a mistake that's in no field names the mirror or the layout" {
+  expect problem(`"mirrors": [`, `"mirrors": [3, `) == "mirror 1: must be an object"
+  expect problem(sample, "[]") == "the layout: must be an object"
+}

@@ -62,6 +62,7 @@ test "input that can't be used is refused" with scenarios {
     expect run_command("", input: "\{}") == refused("beam: is needed")
     expect run_command("", input: periscope.replace("50}", "-1}"))
       == refused("mirror 1: diameter: must be from 0.001 to 1e9")
+    expect run_command("--png") == refused("unknown option --png (see --help)")
     expect run_command("--help").stdout.contains("usage")
   })
 }

@@ -28,3 +28,9 @@ expect_text out 'Stopped at mirror 2'
 
 expect_exit 2 "$PROGRAM" missing
 expect_text err 'no such file or folder'
+
+# Every write to /dev/full fails, on a system that has it.
+if [ -c /dev/full ]; then
+  expect_exit 3 sh -c '"$PROGRAM" "$1" > /dev/full' sh "$examples/periscope.json"
+  expect_text err 'the report is incomplete'
+fi
