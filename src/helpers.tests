@@ -1,6 +1,6 @@
 // Values and comparisons that several modules' tests share.
 import random { Rng }
-import vectors { vec3 }
+import vectors { Vec2, vec2, vec3 }
 import ./frame { Direction, Frame, Vector }
 import ./mirror { Mirror }
 import ./path { Beam, Trace }
@@ -57,3 +57,20 @@ pub fn mirrors_for(folds: [Fold]) -> List<Mirror> {
 }
 
 pub fn trace_of(folds: [Fold]) -> Trace { path.follow(entering(), mirrors_for(folds)) }
+
+// Reads back the points of each line or polygon in a drawing that has just this class.
+pub fn shapes_in(drawing: Str, class: Str) -> List<List<Vec2<F64>>> {
+  drawing.split_text("class='{class}' points='")
+    .list()[1..]
+    .map(rest => rest.cut('\'').0.words().map(point_of))
+}
+
+fn point_of(pair: Str) -> Vec2<F64> {
+  [x, y] = pair.split(',').filter_map(number => number.to_float()) else panic("it's a pair")
+  vec2(x, y)
+}
+
+// A drawing's coordinates are rounded to a tenth of a pixel.
+pub fn is_drawn_at(point: Vec2<F64>, expected: Vec2<F64>) -> Bool {
+  (point - expected).max_abs_component() <= 0.051
+}

@@ -75,6 +75,9 @@ test "--svg saves three views, even of a miss, and leaves the report alone" with
     drawing = read_file("out.svg") else panic("it's saved")
     expect drawing.starts_with("<svg ") and drawing.ends_with("</svg>\n")
     expect [">Top<", ">Front<", ">Side<"].all(title => drawing.count(title) == 1)
+
+    given = layout.parse(input)
+    expect drawing == sheet.draw(path.follow(given.beam, given.mirrors), given.mirrors)
   })
 }
 

@@ -1,4 +1,6 @@
-import ./helpers { Fold, Heading, entering, fold, mirrors_for, trace_of }
+import ./helpers { Fold, Heading, along_x, entering, fold, mirrors_for, shapes_in, trace_of }
+import ./frame { Frame }
+import ./path { Beam }
 
 fn drawn(traced: Trace) -> Text { draw(traced).map(shape => shape.xml()).join("") }
 
@@ -11,6 +13,24 @@ test "the letter's top and arms point where the carried frame does" (headings: L
     expected = vec2(in_space.dot(seen.viewer.right), -in_space.dot(seen.viewer.up))
     expect (Pose.of(seen).apply(on_page) - expected).length() <= 1e-5
   }
+}
+
+test "the leaving letter and arrows are drawn turned, from either hand" {
+  is_right_handed = each(true, false)
+  start = Beam {
+    ..entering(),
+    frame: Frame.squared(along_x().forward, along_x().up, is_right_handed),
+  }
+
+  quarter_turn = drawn(path.follow(start, mirrors_for([fold(0.0, 0.0, 1.0), fold(0.0, 1.0, 0.0)])))
+
+  [before, after] = shapes_in(quarter_turn, "letter") else panic("there are two pictures")
+  expect after == before.map(point => vec2(-point.y, point.x))
+
+  // The last heads are the leaving picture's, and the first point of each is its tip.
+  reach = if is_right_handed { 76.0 } else { -76.0 }
+  expect shapes_in(quarter_turn, "head up").last()?.first() == vec2(76.0, 0.0)
+  expect shapes_in(quarter_turn, "head right").last()?.first() == vec2(0.0, reach)
 }
 
 test "the summary gives the verdict in words" {

@@ -1,4 +1,4 @@
-import ./helpers { Fold, Heading, entering, fold, mirrors_for }
+import ./helpers { Fold, Heading, entering, fold, is_drawn_at, mirrors_for, shapes_in, toward }
 
 fn up_and_over() -> List<Mirror> { mirrors_for([fold(0.0, 0.0, 1.0), fold(0.0, 1.0, 0.0)]) }
 
@@ -45,6 +45,66 @@ test "each leg shows its own frame" {
   expect arrows[2].text()
     == svg.arrow("up", exit, exit + vec2(24.0, 0.0)).xml()
       + svg.arrow("right", exit, exit + vec2(0.0, 24.0)).xml()
+}
+
+test "a leg's arrows are those of the beam that's on it" {
+  scene = Scene.new(path.follow(entering(), up_and_over()), up_and_over())
+  middle = scene.place(:top, vec3(50.0, 0.0, 0.0))
+  expect scene.frame_arrows(:top)[0].text()
+    == svg.arrow("up", middle, middle).xml()
+      + svg.arrow("right", middle, middle + vec2(0.0, 24.0)).xml()
+}
+
+test "the beam is drawn to where it hits, and not to the mirror's center" {
+  var mirrors = up_and_over()
+  mirrors[0].center.y = 9.0
+  scene = Scene.new(path.follow(entering(), mirrors), mirrors)
+  corners = shapes_in(drawn(mirrors, :top), "beam")[0]
+  expect corners.size == 3 and is_drawn_at(corners[1], scene.place(:top, vec3(100.0, 0.0, 0.0)))
+}
+
+test "the scale bar measures the drawing" {
+  front = drawn(up_and_over(), :front)
+  (bar, beam) = (shapes_in(front, "guide scale")[0], shapes_in(front, "beam")[0])
+  expect front.contains(">50 mm<") and front.count(" mm<") == 1
+  expect (2.0 * (bar[2].x - bar[1].x)).is_near(beam[1].x - beam[0].x, 0.3)  // That leg is 100 mm.
+  expect front.contains(">x<") and front.contains(">z<") and not front.contains(">y<")
+}
+
+// It's 60 mm across and 10 mm deep, and faces back along x.
+fn bowl() -> Mirror {
+  Mirror {
+    center: vec3(100.0, 0.0, 0.0),
+    facing: toward(-1.0, 0.0, 0.0),
+    diameter: 60.0,
+    curvature: 0.02,
+  }
+}
+
+test "a curved mirror is drawn to its own width and depth, with its backing behind" {
+  scene = Scene.new(path.follow(entering(), [bowl()]), [bowl()])
+  top = drawn([bowl()], :top)
+  edges = [-30.0, 30.0].map(y => scene.place(:top, vec3(90.0, y, 0.0)))
+  for class in ["face", "profile"] {
+    expect edges.all(edge => shapes_in(top, class)[0].any(point => is_drawn_at(point, edge)))
+  }
+
+  deepest = scene.place(:top, bowl().center)
+  expect is_drawn_at(shapes_in(top, "profile")[0][6], deepest)
+  expect shapes_in(top, "backing")[0].all(point => point.x > deepest.x)
+}
+
+test "what's nearer to the reader is drawn last" {
+  // From the side, the reader is behind the bowl, and in front of the mirror that faces it.
+  opposite = Mirror { ..bowl(), center: vec3(-50.0, 0.0, 0.0), facing: toward(1.0, 0.0, 0.0) }
+  layers =
+    drawn([bowl(), opposite], :side).split('\'').filter(word => word == "face" or word == "backing")
+  expect layers == ["backing", "face", "face", "backing"]
+}
+
+test "a lost ray is drawn past the mirror that it missed" {
+  aside = [Mirror { ..bowl(), center: vec3(100.0, 40.0, 0.0) }]
+  expect Scene.new(path.follow(entering(), aside), aside).end.x > 100.0
 }
 
 test "mirrors that hide each other both have a label" {
