@@ -50,7 +50,7 @@ test "the viewer tips their head only within a degree of the vertical" {
 test "the vertical is the entering up, and not z" {
   on_its_side = Frame.squared(toward(0.0, 0.0, 1.0), toward(0.0, 1.0, 0.0), is_right_handed: true)
   sign = each(1.0, -1.0)
-  leaving = on_its_side.reflected(toward(0.0, sign, -1.0))
+  leaving = Frame.squared(toward(0.01, sign, 0.0), toward(0.0, 0.0, 1.0), is_right_handed: true)
   expect is_near(viewer_of(on_its_side, leaving).up, vec3(0.0, 0.0, -sign))
   expect is_near(viewer_of(on_its_side, along_x()).up, vec3(0.0, 1.0, 0.0))
 }

@@ -72,7 +72,7 @@ test "a misspelled field doesn't quietly make a mirror flat" {
 }
 
 test "a radius whose focal length could overflow is refused" {
-  expect problem("-200", each("1e308", "-1.1e9"))
+  expect problem("-200", each("1e308", "-1.1e9", "1000000001"))
     == "mirror 2: radius_of_curvature: must be from -1e9 to 1e9, or left out for a flat mirror"
 }
 

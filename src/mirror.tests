@@ -21,6 +21,7 @@ test "a flat mirror is hit as far out as its rim, and no further" {
   expect dish(0.0).meet(vec3(6.0, 0.0, 50.0), down())
     == Contact { point: vec3(6.0, 0.0, 0.0), normal: vec3(0.0, 0.0, 1.0), distance: 50.0 }
   expect dish(0.0).miss(vec3(6.5, 0.0, 50.0), down()) == :outside_rim(0.5)
+  expect dish(0.0).miss(vec3(6.000000001, 0.0, 50.0), down()) is some(:outside_rim(_))
 }
 
 test "off its center, a curved mirror is met on the sphere" {

@@ -86,7 +86,9 @@ test "a curved mirror is drawn to its own width and depth, with its backing behi
   top = drawn([bowl()], :top)
   edges = [-30.0, 30.0].map(y => scene.place(:top, vec3(90.0, y, 0.0)))
   for class in ["face", "profile"] {
-    expect edges.all(edge => shapes_in(top, class)[0].any(point => is_drawn_at(point, edge)))
+    points = shapes_in(top, class)[0]
+    expect points.max_by(point => point.y) is some(lowest) and is_drawn_at(lowest, edges[0])
+    expect points.min_by(point => point.y) is some(highest) and is_drawn_at(highest, edges[1])
   }
 
   deepest = scene.place(:top, bowl().center)
