@@ -142,9 +142,6 @@ proof fn leveling_barely_moves(up: Vector, forward: Direction) {
 proof fn normalizing_barely_moves(v: Vector) {
   require (v.dot(v) - 1.0).abs() <= 5e-11
   claim is_within(normalized(v), v, 5e-11)
-
-  prove is_small(v)
-  prove (v.length() - 1.0).abs() <= 3e-11
 }
 
 proof fn errors_add(a: Vector, b: Vector, c: Vector, first: F64, second: F64) {
