@@ -1,6 +1,7 @@
 # Notes
 
 ## Open questions about the spec
+- **Which rotation is wanted after a curved mirror at an angle?** Rule 5 doesn't hold for the rotation there. Astigmatism stretches the picture unevenly, so real rays show no single angle. For examples/detour.json we report 69.880°, but a ray that enters above the center is at 82° just after the last mirror, and at 118° after another 150 mm. We report the carried frame's rotation, as the spec asks. To keep rule 5, the report would need a screen's distance, and would have to give the stretch too.
 - **What is the rotation measured from?** The beam may leave in any direction, and the spec names no zero. We use a viewer who looks along the leaving beam and keeps their head as near to the entering "up" as they can. A beam that leaves within 1° of that "up", or of its opposite, has no such direction, so the viewer gets there by tipping their head back or forward from the entering beam.
 - **Does a focus count as a rotation?** A beam that passes through a focus also turns its picture over. The spec ties the image to the carried frame and to the number of reflections, so we leave that out.
 - **How large is a mirror?** The spec lets a ray miss one, but gives it no size. Each is round, and 25.4 mm across unless the layout says otherwise.
