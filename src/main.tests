@@ -89,6 +89,14 @@ test "the drawing doesn't replace the layout" with scenarios {
   })
 }
 
+test "the drawing doesn't replace a layout that came on standard input" with scenarios {
+  with_tool(() => {
+    expect run_command("--svg periscope.json", input: periscope)
+      == refused("--svg would overwrite the layout")
+    expect read_file("periscope.json") == periscope
+  })
+}
+
 test "a drawing that can't be saved is an error" with scenarios {
   with_tool(() => {
     expect run_command("periscope.json --svg x/out.svg") == CommandResult {
