@@ -29,6 +29,25 @@ expect_text out 'Stopped at mirror 2'
 expect_exit 2 "$PROGRAM" missing
 expect_text err 'no such file or folder'
 
+# However the layout is read, and by whatever name --svg reaches it, it's left as it was.
+cp "$examples/periscope.json" mine.json
+ln -s mine.json soft.json
+ln mine.json hard.json
+for drawing in mine.json ./mine.json soft.json hard.json; do
+  for reading in '"$PROGRAM" mine.json' '"$PROGRAM" soft.json' '"$PROGRAM" < mine.json' \
+    '"$PROGRAM" <> mine.json' 'cat mine.json | "$PROGRAM"' 'cat mine.json | "$PROGRAM" /dev/stdin'
+  do
+    expect_exit 2 sh -c "$reading --svg $drawing"
+    expect_text err 'would overwrite the layout'
+    cmp "$drawing" "$examples/periscope.json"
+  done
+done
+
+# Any other file is replaced, even one of the layout's size.
+tr '[:print:]' x < mine.json > other.svg
+expect_exit 0 "$PROGRAM" --svg other.svg < mine.json
+expect_text other.svg '</svg>'
+
 # Every write to /dev/full fails, on a system that has it.
 if [ -c /dev/full ]; then
   expect_exit 3 sh -c '"$PROGRAM" "$1" > /dev/full' sh "$examples/periscope.json"
