@@ -26,4 +26,4 @@
 - Astigmatism in millimeters is left out if a line focus is at infinity, and in diopters if one is on the last mirror. If both happen, it's "unbounded".
 - A line focus's angle is above -90° and at most 90°.
 - The three views share one scale. In a crowd, a mirror's label is left out if it has no room, but never that of the missed mirror.
-- `--svg` refuses the file that's named as the layout. If the drawing can't be saved, no report is printed.
+- `--svg` refuses a file that holds just what was read as the layout, whether that came by name or on standard input. If the drawing can't be saved, no report is printed.

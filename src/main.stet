@@ -24,16 +24,20 @@ table Exit     | code: u8 {
 
 data Failure { exit: Exit, message: Text }
 
-fn read_layout(file: cli.File?) -> layout.Layout {
-  source = io.reader_or_stdin(file?.path()).read_all() catch e {
+fn read_source(file: cli.File?) -> List<u8> {
+  io.reader_or_stdin(file?.path()).read_all() catch e {
     fail Failure { exit: :bad_input, message: "{e}" }
   }
-
-  layout.parse(source) catch e { fail Failure { exit: :bad_input, message: e.message } }
 }
 
-fn save_drawing(file: cli.File, layout_file: cli.File?, drawing: Str) {
-  if layout_file is some(input) and io.is_same_file(input.path(), file.path()) {
+// A layout that came through a pipe has no name to compare, so this goes by what the file holds.
+fn holds_layout(file: cli.File, source: [u8]) -> Bool {
+  found = io.stat(file.path()) else return false
+  found.kind is :file and found.size == source.size and io.read(file.path()) == source
+}
+
+fn save_drawing(file: cli.File, source: [u8], drawing: Str) {
+  if holds_layout(file, source) {
     fail Failure { exit: :bad_input, message: "--svg would overwrite the layout" }
   }
 
@@ -41,10 +45,11 @@ fn save_drawing(file: cli.File, layout_file: cli.File?, drawing: Str) {
 }
 
 fn run(options: Options) -> Exit {
-  given = read_layout(options.layout)
+  source = read_source(options.layout)
+  given = layout.parse(source) catch e { fail Failure { exit: :bad_input, message: e.message } }
   traced = path.follow(given.beam, given.mirrors)
   if options.svg is some(file) {
-    save_drawing(file, options.layout, sheet.draw(traced, given.mirrors)) catch io.Error(e) {
+    save_drawing(file, source, sheet.draw(traced, given.mirrors)) catch io.Error(e) {
       fail Failure { exit: :write_failed, message: "{e}" }
     }
   }
