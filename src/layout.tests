@@ -100,3 +100,8 @@ test "a mistake that's in no field names the mirror or the layout" {
   expect problem(`"mirrors": [`, `"mirrors": [3, `) == "mirror 1: must be an object"
   expect problem(sample, "[]") == "the layout: must be an object"
 }
+
+test "an unknown field that's named like the last possible mirror is refused" {
+  name = "mirrors[9223372036854775807]"
+  expect problem(`"beam"`, "\"{name}\"").starts_with("{name}: ")
+}
