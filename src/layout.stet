@@ -1,4 +1,6 @@
 // Reads a layout from JSON, and checks every number in it.
+must only panic explicitly
+
 import json { Json }
 import vectors { vec3 }
 import extra/space
