@@ -88,14 +88,15 @@ fn mirror_of(entry: MirrorEntry, index: Int) -> Mirror {
 
 fn vector_of(parts: [F64; 3]) -> Vector { vec3(parts[0], parts[1], parts[2]) }
 
-// Rewords a path such as "mirrors[0].azimuth", since mirrors count from 1 everywhere else.
+// Rewords a path such as "mirrors[0].azimuth", since mirrors count from 1 everywhere else. An
+// unknown field's name is part of the path, so it may hold anything.
 fn place_of(json_path: Str) -> Text {
   if json_path.is_empty() { return "the layout" }
 
   listed = json_path.strip_prefix("mirrors[") else return json_path
   (digits, some(rest)) = listed.cut(']') else return json_path
-  at = digits.parse_digits(10) else return json_path
-  if rest.strip_prefix(".") is some(field) { "mirror {at + 1}: {field}" } else { "mirror {at + 1}" }
+  index = digits.parse_digits(10)?.checked_add(1) else return json_path
+  if rest.strip_prefix(".") is some(field) { "mirror {index}: {field}" } else { "mirror {index}" }
 }
 
 fn invalid(place: Str, problem: Str) -> Invalid { Invalid { message: "{place}: {problem}" } }
