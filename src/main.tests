@@ -43,6 +43,7 @@ test "a hit off center is measured along the mirror's face" with scenarios {
 test "a miss names the mirror, and gives no image" with scenarios {
   (before, after, reason) = each(
     ("[150, 0, 120]", "[180, 0, 120]", "the ray passes 5.000 mm outside its rim"),
+    ("[150, 0, 120]", "[150, 130, 120]", "the ray passes 158.848 mm outside its rim"),
     ("-45", "45", "the ray strikes its back"),
     ("120", "-120", "it's behind the ray, or edge on to it"),
   )
