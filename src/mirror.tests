@@ -157,3 +157,15 @@ test "rays from all around, and from inside a bowl, end as a plain model says" (
     }
   }
 }
+
+test "a mirror that's wholly ahead, and not edge on, is never said to be behind" (seed: u64) {
+  var rng = random.new(seed)
+  for _ in 0..100 {
+    curvature = if rng.below(2) == 0 { 0.0 } else { between(edit rng, -0.1, 0.1) }
+    mirror = Mirror { ..dish(curvature, 20.0), facing: any_direction(edit rng) }
+    forward = any_direction(edit rng)
+    aside = frame.across(any_direction(edit rng), forward) * between(edit rng, 0.0, 200.0)
+    origin = aside - forward * between(edit rng, 20.0, 200.0)
+    expect forward.dot(mirror.facing).abs() < 1e-9 or mirror.miss(origin, forward) != :never_reached
+  }
+}
