@@ -1,7 +1,6 @@
 // A round mirror, flat or spherical, and where a ray meets it. Lengths are in millimeters.
 import vectors { Vec3, vec3 }
 import extra/space
-import extra/space/shapes
 import ./frame { Direction, Vector }
 
 // A mirror has to be this far ahead, or rounding would decide whether the ray has passed it.
@@ -20,7 +19,7 @@ pub data Mirror {
 pub data Contact { point: Vector, normal: Direction, distance: F64 }
 
 pub type Miss =
-  | outside_rim(F64)  // The ray crosses the plane of the rim this far outside it.
+  | outside_rim(F64)  // The ray's line crosses the plane of the rim this far outside it.
   | back
   | never_reached
 
@@ -64,12 +63,15 @@ spec fn is_in_reach(origin: Vector, center: Vector, distance: F64) -> Bool {
 // Explains a ray for which `meet` found nothing.
 pub fn Mirror.why_missed(self, origin: Vector, forward: Direction) -> Miss {
   if @first_contact(origin, forward) is not none { return :back }
-  if forward.dot(@facing).abs() < least_cosine { return :never_reached }
 
-  ray = shapes.Ray.new(origin, forward) else panic("a ray starts at a finite point")
-  distance = ray.intersect_plane(@rim_center(), @facing) else return :never_reached
-  excess = (ray.at(distance) - @rim_center()).length() - @diameter / 2.0
-  if excess > 0.0 { :outside_rim(excess) } else { :never_reached }
+  slope = forward.dot(@facing)
+  if slope.abs() < least_cosine { return :never_reached }
+
+  // A tilted mirror that's off to one side can be ahead, though the ray heads away from its plane.
+  to_plane = (@rim_center() - origin).dot(@facing) / slope
+  is_ahead = to_plane >= 0.0 or (@center - origin).dot(forward) > 0.0
+  excess = (origin + forward * to_plane - @rim_center()).length() - @diameter / 2.0
+  if is_ahead and excess > 0.0 { :outside_rim(excess) } else { :never_reached }
 }
 
 // Returns where a ray first touches either side of the mirror.

@@ -95,11 +95,12 @@ type Outcome = hit(point: Vector, normal: Vector) | missed(Miss)
 fn plain_outcome(mirror: Mirror, origin: Vector, forward: Vector) -> Outcome {
   half_width = mirror.diameter / 2.0
   if mirror.curvature == 0.0 {
-    point =
-      crossing(origin, forward, mirror.center, mirror.facing) else return :missed(:never_reached)
-    excess = (point - mirror.center).length() - half_width
-    if excess > 0.0 { return :missed(:outside_rim(excess)) }
-    return touch(point, mirror.facing, forward)
+    point = crossing(origin, forward, mirror.center, mirror.facing)
+    if (point - origin).dot(forward) > 0.0 and (point - mirror.center).length() <= half_width {
+      return touch(point, mirror.facing, forward)
+    }
+
+    return :missed(passing(mirror, mirror.center, origin, forward))
   }
 
   radius = 1.0 / mirror.curvature
@@ -115,15 +116,21 @@ fn plain_outcome(mirror: Mirror, origin: Vector, forward: Vector) -> Outcome {
     }
   }
 
-  rim_middle = middle - mirror.facing * (radius * rim_cosine)
-  point = crossing(origin, forward, rim_middle, mirror.facing) else return :missed(:never_reached)
-  excess = (point - rim_middle).length() - half_width
-  :missed(if excess > 0.0 { :outside_rim(excess) } else { :never_reached })
+  :missed(passing(mirror, middle - mirror.facing * (radius * rim_cosine), origin, forward))
 }
 
-fn crossing(origin: Vector, forward: Vector, on_plane: Vector, normal: Vector) -> Vector? {
-  distance = (on_plane - origin).dot(normal) / forward.dot(normal)
-  if distance > 0.0 { origin + forward * distance } else { none }
+fn passing(mirror: Mirror, rim_middle: Vector, origin: Vector, forward: Vector) -> Miss {
+  point = crossing(origin, forward, rim_middle, mirror.facing)
+  if [point, mirror.center].all(each_point => (each_point - origin).dot(forward) <= 0.0) {
+    return :never_reached
+  }
+
+  excess = (point - rim_middle).length() - mirror.diameter / 2.0
+  if excess > 0.0 { :outside_rim(excess) } else { :never_reached }
+}
+
+fn crossing(origin: Vector, forward: Vector, on_plane: Vector, normal: Vector) -> Vector {
+  origin + forward * ((on_plane - origin).dot(normal) / forward.dot(normal))
 }
 
 fn touch(point: Vector, normal: Vector, forward: Vector) -> Outcome {
