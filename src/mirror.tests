@@ -24,6 +24,16 @@ test "a flat mirror is hit as far out as its rim, and no further" {
   expect dish(0.0).miss(vec3(6.000000001, 0.0, 50.0), down()) is some(:outside_rim(_))
 }
 
+test "the rim counts as a hit, even where its coordinate is rounded" {
+  mirror = Mirror { ..dish(each(0.0, 0.005, -0.005), 12.7), center: vec3(10.0, 0.0, 0.0) }
+  expect mirror.miss(vec3(16.35, 0.0, 100.0), down()) is none
+}
+
+test "a ray that only grazes a sphere is edge on to it" {
+  hemisphere = dish(each(1.0, -1.0) / 6.35, 12.7)
+  expect hemisphere.miss(vec3(6.35, 0.0, 100.0), down()) == :never_reached
+}
+
 test "off its center, a curved mirror is met on the sphere" {
   sign = each(1.0, -1.0)
   contact = dish(sign / 5.0, 8.0).meet(vec3(3.0, 0.0, 50.0), down()) else panic("it's hit")
