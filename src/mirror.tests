@@ -1,4 +1,4 @@
-import random
+import random { Rng }
 import ./helpers { Heading, any_direction, between, is_near, toward }
 
 // Stands at the origin, and faces up.
@@ -184,5 +184,69 @@ test "a mirror that's wholly ahead, and not edge on, is never said to be behind"
     aside = frame.across(any_direction(edit rng), forward) * between(edit rng, 0.0, 200.0)
     origin = aside - forward * between(edit rng, 20.0, 200.0)
     expect forward.dot(mirror.facing).abs() < 1e-9 or mirror.miss(origin, forward) != :never_reached
+  }
+}
+
+// A point on a mirror's rim, or on its sphere, with the normal there.
+data Spot { point: Vector, normal: Vector }
+
+// `share` runs from 0 at the center to 1 at the rim.
+fn any_spot(edit rng: Rng, mirror: Mirror, share: F64) -> Spot {
+  outward = unit_across(edit rng, mirror.facing)
+  from_axis = share * mirror.diameter / 2.0
+  sine = mirror.curvature * from_axis
+  Spot {
+    point: mirror.center + outward * from_axis + mirror.facing * mirror.sag(from_axis),
+    normal: mirror.facing * (1.0 - sine * sine).sqrt() - outward * sine,
+  }
+}
+
+fn unit_across(edit rng: Rng, axis: Vector) -> Direction {
+  first = axis.unit_perpendicular() else panic("it's a direction")
+  turn = space.direction_from_degrees(between(edit rng, 0.0, 360.0))
+  frame.direction_of(first * turn.x + axis.cross(first) * turn.y) else panic("not zero")
+}
+
+// It's 20 mm across, and up to a kilometer from the origin.
+fn anywhere(edit rng: Rng, curvature: F64) -> Mirror {
+  center = any_direction(edit rng) * 10.0.pow(between(edit rng, 0.0, 6.0))
+  Mirror { center, facing: any_direction(edit rng), diameter: 20.0, curvature }
+}
+
+test "wherever a mirror is, its rim is hit, and a millionth of a millimeter more isn't" (
+  seed: u64,
+) {
+  var rng = random.new(seed)
+  for curvature in [
+    0.0,
+    0.1,
+    -0.1,
+    between(edit rng, -0.1, 0.1),
+    between(edit rng, -0.001, 0.001),
+  ] {
+    mirror = anywhere(edit rng, curvature)
+    rim = any_spot(edit rng, mirror, 1.0)
+    aim = any_direction(edit rng) * 0.5 - rim.normal - mirror.facing
+    forward = toward(aim.x, aim.y, aim.z)
+    origin = rim.point - forward * between(edit rng, 1.0, 1000.0)
+    expect mirror.meet(origin, forward) is some(contact) and is_near(contact.point, rim.point, 1e-7)
+
+    outward = frame.across(rim.point - mirror.center, mirror.facing) / 10.0
+    expect mirror.miss(origin + outward * 1e-6, forward) is not none
+  }
+}
+
+test "wherever a sphere is, a tangent misses it, and a ray that dips 0.01° hits" (seed: u64) {
+  var rng = random.new(seed)
+  for sign in [1.0, -1.0] {
+    mirror = anywhere(edit rng, between(edit rng, 0.001, 0.1) * sign)
+    spot = any_spot(edit rng, mirror, between(edit rng, 0.0, 0.9))
+    tangent = unit_across(edit rng, spot.normal)
+    distance = between(edit rng, 1.0, 1000.0)
+    expect mirror.first_contact(spot.point - tangent * distance, tangent) is none
+
+    aim = tangent - spot.normal * 0.01.to_radians()
+    dipping = toward(aim.x, aim.y, aim.z)
+    expect mirror.first_contact(spot.point - dipping * distance, dipping) is not none
   }
 }
