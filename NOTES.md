@@ -19,6 +19,7 @@
 ## Other rules
 - Only the next mirror in the list can be hit. The others never block the beam.
 - A mirror is missed if the ray passes outside its rim, strikes its back first, or meets it edge on (within 1e-9 radians). It's also missed if it's less than 1e-6 mm ahead, so a beam can't start on its first mirror. The rim itself counts as a hit.
+- To allow for rounding, the rim reaches further by 1e-14 of the size of the leg's coordinates, and a ray that cuts a curved mirror no deeper than that is edge on.
 - How far a ray passes outside a rim is measured in the rim's plane, from where the ray's line crosses it. For a steeply tilted mirror, that's much more than the ray's nearest approach.
 - Coordinates and radii of curvature are within ±1e9 mm, and diameters are from 0.001 to 1e9 mm, so that rounding and overflow stay out of the report. A radius of curvature is at least half the diameter in size.
 - An unknown field is refused, so that a misspelled one can't make a mirror flat.

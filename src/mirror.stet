@@ -71,7 +71,7 @@ pub fn Mirror.why_missed(self, origin: Vector, forward: Direction) -> Miss {
   to_plane = (@rim_center() - origin).dot(@facing) / slope
   is_ahead = to_plane >= 0.0 or (@center - origin).dot(forward) > 0.0
   excess = (origin + forward * to_plane - @rim_center()).length() - @diameter / 2.0
-  if is_ahead and excess > 0.0 { :outside_rim(excess) } else { :never_reached }
+  if is_ahead and excess > @slack(origin) { :outside_rim(excess) } else { :never_reached }
 }
 
 // Returns where a ray first touches either side of the mirror.
@@ -92,12 +92,18 @@ fn Mirror.first_contact(self, origin: Vector, forward: Direction) -> Contact? {
   slope = forward.dot(@facing)
   gap = @curvature * nearest.length_squared() - 2.0 * nearest.dot(@facing)
   cosine_squared = slope * slope - @curvature * gap
-  if cosine_squared < least_cosine * least_cosine { return none }
+
+  // A ray that cuts a sphere only as deep as the slack is a tangent, which is edge on.
+  slack = @slack(origin)
+  if cosine_squared < least_cosine * least_cosine + 2.0 * @curvature.abs() * slack { return none }
 
   sum = slope + cosine_squared.sqrt().copysign(slope)
   roots: List<F64> = if @curvature == 0.0 { [gap / sum] } else { [gap / sum, sum / @curvature] }
+  reach = @reach() + slack
   t = try roots
-    .filter(root => to_nearest + root >= least_distance and @covers(nearest + forward * root))
+    .filter(
+      root => to_nearest + root >= least_distance and (nearest + forward * root).length() <= reach
+    )
     .min_by(root => root)
 
   offset = nearest + forward * t
@@ -112,11 +118,15 @@ fn Mirror.first_contact(self, origin: Vector, forward: Direction) -> Contact? {
   Contact { point: @center + offset, normal, distance: to_nearest + t }
 }
 
-// Whether a point of the whole plane or sphere, measured from the center, is part of the mirror.
-fn Mirror.covers(self, offset: Vector) -> Bool {
-  is_on_near_half = @curvature * offset.dot(@facing) <= 1.0
-  is_on_near_half and frame.across(offset, @facing).length() <= @diameter / 2.0
+// Returns how far rounding may have moved a ray, beside the mirror. It's about 45 times a float's
+// precision, which leaves room for a few earlier reflections.
+fn Mirror.slack(self, origin: Vector) -> F64 {
+  1e-14 * (origin.max_abs_component() + @center.max_abs_component() + @diameter)
 }
+
+// Returns the straight distance from the center to the rim. The mirror is the part of its plane or
+// sphere that's no further off than that.
+fn Mirror.reach(self) -> F64 { (@diameter / 2.0).hypot(@sag(@diameter / 2.0)) }
 
 // Going by way of the center only adds rounding.
 proof fn stays_on_ray(origin: Vector, center: Vector, forward: Direction, to_nearest: F64, t: F64) {

@@ -29,6 +29,13 @@ test "the rim counts as a hit, even where its coordinate is rounded" {
   expect mirror.miss(vec3(16.35, 0.0, 100.0), down()) is none
 }
 
+test "the allowance for rounding doesn't stretch the steep wall of a bowl" {
+  bowl = Mirror { ..dish(0.09999965221522486, 20.0), center: vec3(1e6, 0.0, 0.0) }
+  rim = bowl.rim_center() + vec3(10.0, 0.0, 0.0)
+  expect bowl.miss(rim + vec3(-50.0, 0.0, 50.0), toward(1.0, 0.0, -1.0)) is none
+  expect bowl.miss(rim + vec3(-50.0, 0.0, 50.000001), toward(1.0, 0.0, -1.0)) is not none
+}
+
 test "a ray that only grazes a sphere is edge on to it" {
   hemisphere = dish(each(1.0, -1.0) / 6.35, 12.7)
   expect hemisphere.miss(vec3(6.35, 0.0, 100.0), down()) == :never_reached
