@@ -96,6 +96,21 @@ test "a curved mirror is drawn to its own width and depth, with its backing behi
   expect shapes_in(top, "backing")[0].all(point => point.x > deepest.x)
 }
 
+fn is_on_panel(point: Point) -> Bool {
+  0.0 <= point.x <= panel_size.x and 0.0 <= point.y <= panel_size.y
+}
+
+test "a deep, tilted bowl's backing stays on its panel" {
+  deep = Mirror {
+    ..bowl(),
+    center: vec3(5.0, 0.0, 0.0),
+    facing: toward(0.0, 1.0, 1.0),
+    diameter: 100.0,
+  }
+
+  expect shapes_in(drawn([deep], each(View.all)), "backing")[0].all(is_on_panel)
+}
+
 test "what's nearer to the reader is drawn last" {
   // From the side, the reader is behind the bowl, and in front of the mirror that faces it.
   opposite = Mirror { ..bowl(), center: vec3(-50.0, 0.0, 0.0), facing: toward(1.0, 0.0, 0.0) }
