@@ -1,4 +1,8 @@
-import ./helpers { Fold, Heading, entering, fold, is_drawn_at, mirrors_for, shapes_in, toward }
+import random
+import ./helpers {
+  Fold, Heading, any_direction, between, entering, fold, is_drawn_at, mirrors_for, shapes_in,
+  toward,
+}
 
 fn up_and_over() -> List<Mirror> { mirrors_for([fold(0.0, 0.0, 1.0), fold(0.0, 1.0, 0.0)]) }
 
@@ -109,6 +113,22 @@ test "a deep, tilted bowl's backing stays on its panel" {
   }
 
   expect shapes_in(drawn([deep], each(View.all)), "backing")[0].all(is_on_panel)
+}
+
+test "every line and polygon of a view is on its panel" (seed: u64, view: View) {
+  var rng = random.new(seed), mirrors = List<Mirror>()
+  for _ in 0..=rng.below(2) {
+    // From flat to a hemisphere, and large beside the path, so that the mirrors set the scale.
+    curvature = between(edit rng, -0.03, 0.03).clamp(-0.02, 0.02)
+    center = any_direction(edit rng) * between(edit rng, 0.0, 60.0)
+    mirrors.push(Mirror { center, facing: any_direction(edit rng), diameter: 100.0, curvature })
+  }
+
+  drawing = drawn(mirrors, view)
+  classes = drawing.split_text("class='").list()[1..].map(rest => rest.cut('\'').0)
+  for class in classes {
+    expect shapes_in(drawing, class).all(points => points.all(is_on_panel))
+  }
 }
 
 test "what's nearer to the reader is drawn last" {
