@@ -34,8 +34,11 @@ pub type Scene { traced: Trace, mirrors: [Mirror], end: Vector, center: Vector, 
 pub fn Scene.new(traced: Trace, mirrors: [Mirror]) -> Scene {
   var bounds = space.Bounds.from_points([traced.entering.position])
   for each_mirror in mirrors {
-    bounds =
-      bounds.union(space.Bounds.from_points(rim(each_mirror))).expand_to_point(each_mirror.center)
+    // A curved face and its backing lie between the rim and a copy of it around the center.
+    to_center = each_mirror.center - each_mirror.rim_center()
+    for point in rim(each_mirror) {
+      bounds = bounds.expand_to_point(point).expand_to_point(point + to_center)
+    }
   }
 
   end = traced.leaving.position + traced.leaving.frame.forward * last_leg(traced, mirrors, bounds)
