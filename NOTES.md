@@ -1,8 +1,8 @@
 # Notes
 
 ## Open questions about the spec
-- **Which rotation is wanted after a curved mirror at an angle?** Rule 5 doesn't hold for the rotation there. Astigmatism stretches the picture unevenly, so real rays show no single angle. For examples/detour.json we report 69.880°, but a ray that enters above the center is at 82° just after the last mirror, and at 118° after another 150 mm. We report the carried frame's rotation, as the spec asks. To keep rule 5, the report would need a screen's distance, and would have to give the stretch too.
-- **What is the rotation measured from?** The beam may leave in any direction, and the spec names no zero. We use a viewer who looks along the leaving beam and keeps their head as near to the entering "up" as they can. A beam that leaves within 1° of that "up", or of its opposite, has no such direction, so the viewer gets there by tipping their head back or forward from the entering beam.
+- **Which rotation is wanted after a curved mirror at an angle?** Astigmatism stretches the picture unevenly, so real rays show no single angle. For examples/detour.json we report 69.880°, but a ray that enters above the center is at 82° just after the last mirror, and at 118° after another 150 mm. We report the carried frame's rotation, as the spec asks. To describe real rays there, the report would need a screen's distance, and would have to give the stretch too.
+- **What is the rotation measured from?** The beam may leave in any direction, and the spec names no zero. We use a viewer who looks along the leaving beam and keeps their head as near to the entering "up" as they can. A beam that leaves within 1° of that "up", or of its opposite, has no such direction, so the viewer gets there by tipping their head back or forward from the entering beam. So the rotation can jump at that 1°: one mirror that folds the beam upward reads 0° at an elevation of 44.49°, and 180° at 44.51°. Every fixed rule jumps somewhere. The alternative is to let the layout give the viewer's up.
 - **Does a focus count as a rotation?** A beam that passes through a focus also turns its picture over. The spec ties the image to the carried frame and to the number of reflections, so we leave that out.
 - **How large is a mirror?** The spec lets a ray miss one, but gives it no size. Each is round, and 25.4 mm across unless the layout says otherwise.
 - **Where do indexes start?** At 1, in the report, the drawing and error messages.
@@ -13,7 +13,7 @@
 2. Mirrors are hit in the order that they're listed. The first one that the ray misses stops the trace, and I'm told its index.
 3. After every reflection, the carried frame is perpendicular and of unit length to within 1e-12.
 4. The rotation that I read is above -180 and at most 180 degrees.
-5. The rotation and the line foci are the ones that real rays beside the central one would show, apart from the turning over at a focus.
+5. The rotation and the line foci are the ones that real rays beside the central one would show, apart from the turning over at a focus. After a curved mirror at an angle, the rotation is only the carried frame's.
 6. A trace that stopped early never gives me a rotation or an astigmatism as if it had finished.
 
 ## Other rules

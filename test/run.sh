@@ -48,6 +48,15 @@ tr '[:print:]' x < mine.json > other.svg
 expect_exit 0 "$PROGRAM" --svg other.svg < mine.json
 expect_text other.svg '</svg>'
 
+# This pipe's reader has already gone.
+expect_exit 141 python3 -c '
+import os, subprocess, sys
+reader, writer = os.pipe()
+os.close(reader)
+code = subprocess.call(sys.argv[1:], stdout=writer)
+sys.exit(code if code >= 0 else 128 - code)' "$PROGRAM" "$examples/periscope.json"
+test ! -s err
+
 # Every write to /dev/full fails, on a system that has it.
 if [ -c /dev/full ]; then
   expect_exit 3 sh -c '"$PROGRAM" "$1" > /dev/full' sh "$examples/periscope.json"
