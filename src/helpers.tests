@@ -1,9 +1,11 @@
 // Values and comparisons that several modules' tests share.
 import random { Rng }
 import vectors { Vec2, vec2, vec3 }
+import extra/space
 import ./frame { Direction, Frame, Vector }
 import ./mirror { Mirror }
 import ./path { Beam, Trace }
+import ./solid { Obstacle, Rod }
 
 pub fn toward(x: F64, y: F64, z: F64) -> Direction {
   frame.direction_of(vec3(x, y, z)) else panic("a test's direction is zero")
@@ -57,6 +59,16 @@ pub fn mirrors_for(folds: [Fold]) -> List<Mirror> {
 }
 
 pub fn trace_of(folds: [Fold]) -> Trace { path.follow(entering(), mirrors_for(folds)) }
+
+pub fn box(low: [F64; 3], high: [F64; 3]) -> Obstacle {
+  :box(space.Bounds { low: vector_of(low), high: vector_of(high) })
+}
+
+pub fn rod(from: [F64; 3], to: [F64; 3], diameter: F64) -> Obstacle {
+  :rod(Rod { from: vector_of(from), to: vector_of(to), diameter })
+}
+
+fn vector_of(parts: [F64; 3]) -> Vector { vec3(parts[0], parts[1], parts[2]) }
 
 // Reads back the points of each line or polygon in a drawing that has just this class.
 pub fn shapes_in(drawing: Str, class: Str) -> List<List<Vec2<F64>>> {

@@ -1,0 +1,76 @@
+import random
+import vectors { vec3 }
+import ./helpers { any_direction, between, box, rod, toward }
+
+test "a box is measured from a face, an edge or a corner, and is solid" {
+  (point, distance) = each(
+    (vec3(5.0, 5.0, 37.0), 7.0),
+    (vec3(-3.0, 5.0, 34.0), 5.0),
+    (vec3(11.0, 22.0, -2.0), 3.0),
+    (vec3(5.0, 5.0, 5.0), 0.0),
+  )
+  expect Solid.of_obstacle(box([0.0, 0.0, 0.0], [10.0, 20.0, 30.0])).distance_to(point) == distance
+}
+
+test "a rod has round ends, and is solid" {
+  (point, distance) =
+    each((vec3(3.0, 4.0, 5.0), 3.0), (vec3(0.0, 3.0, 14.0), 3.0), (vec3(1.0, 0.0, -1.0), 0.0))
+  expect Solid.of_obstacle(rod([0.0, 0.0, 0.0], [0.0, 0.0, 10.0], 4.0)).distance_to(point)
+    == distance
+}
+
+test "a box or a rod may shrink to a point" {
+  end = [0.0, 0.0, each(0.0, 1e-160, 1e-300)]
+  speck = each(box([0.0; 3], end), rod([0.0; 3], end, 0.0))
+  expect Solid.of_obstacle(speck).distance_to(vec3(3.0, 0.0, each(4.0, -4.0))) == 5.0
+}
+
+// Stands at the origin, and faces up.
+fn dish(curvature: F64, diameter: F64) -> Solid {
+  center = vec3(0.0, 0.0, 0.0)
+  Solid.of_mirror(Mirror { center, facing: toward(0.0, 0.0, 1.0), diameter, curvature })
+}
+
+test "a flat mirror is a disk, from either side" {
+  side = each(1.0, -1.0)
+  disk = dish(each(0.0, 1e-15, -1e-15), 12.0)
+  expect disk.distance_to(vec3(5.0, 0.0, 4.0 * side)).is_near(4.0, 1e-12)
+  expect disk.distance_to(vec3(0.0, 9.0, 4.0 * side)).is_near(5.0, 1e-12)
+}
+
+test "a hemisphere keeps its whole depth, however its curvature is rounded" {
+  radius = 49.0 * 1048576.0
+  expect 1.0 / radius * radius < 1.0
+  expect dish(1.0 / radius, 2.0 * radius).distance_to(vec3(0.0, 0.0, radius + 1.0)) == 1.0
+}
+
+// The model starts from the answer. It steps straight out from a point of the surface.
+test "a curved mirror is measured from its face, its rim or its rim's plane" (seed: u64) {
+  var rng = random.new(seed)
+  for sign in [1.0, -1.0] {
+    radius = between(edit rng, 1.0, 500.0)
+    opening = between(edit rng, 0.01, 90.0).to_radians()
+    (center, facing) = (any_direction(edit rng) * 300.0, any_direction(edit rng))
+    diameter = 2.0 * radius * opening.sin()
+    solid = Solid.of_mirror(Mirror { center, facing, diameter, curvature: sign / radius })
+
+    inward = facing * sign
+    aside = facing.cross(any_direction(edit rng)).normalize_or_zero()
+    middle = center + inward * radius
+    [on_face, on_rim, past_rim] = [
+      between(edit rng, 0.0, opening),
+      opening,
+      between(edit rng, opening, 180.0.to_radians()),
+    ].map(angle => aside * angle.sin() - inward * angle.cos()) else panic("there are three")
+    face = middle + on_face * radius
+    rim = middle + on_rim * radius
+    lid = rim - aside * between(edit rng, 0.0, diameter)
+
+    step = 10.0.pow(between(edit rng, -3.0, 3.0))
+    for point in [face + on_face * step, rim + past_rim * step, lid + inward * step] {
+      expect solid.distance_to(point).is_near(step, 1e-9)
+    }
+
+    expect solid.distance_to(face.mix(lid, between(edit rng, 0.01, 0.99))) <= 1e-12
+  }
+}
