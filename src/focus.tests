@@ -1,6 +1,5 @@
 import vectors { vec3 }
-import ./helpers { Fold, Heading, along_x, entering, fold, mirrors_for, trace_of }
-import ./mirror { Mirror }
+import ./helpers { Fold, Heading, along_x, entering, fold, mirrors_for, real_ray, trace_of }
 import ./path { Beam }
 
 const root_two = 2.0.sqrt()
@@ -123,30 +122,6 @@ test "two foci that count as one, on either side of 1e9 mm, are given as the nea
   (y, z) = each((off_axis.y, 0.0), (0.0, off_axis.y))
   folds = [fold(-off_axis.x, y, z, -1e-9), fold(1.0, 0.0, 0.0, distance: 5e8)]
   expect after(trace_of(folds)) is some(:point(distance)) and distance.is_near(-999_923_848.0, 1.0)
-}
-
-// The model is a real ray, which knows nothing of frames or wavefronts.
-data Ray { at: Vector, heading: Vector }
-
-fn real_ray(start: Vector, mirrors: [Mirror]) -> Ray {
-  var at = start, heading = vec3(1.0, 0.0, 0.0)
-  for each_mirror in mirrors {
-    var normal: Vector = each_mirror.facing
-    if each_mirror.curvature == 0.0 {
-      at = at + heading * ((each_mirror.center - at).dot(normal) / heading.dot(normal))
-    } else {
-      radius = 1.0 / each_mirror.curvature
-      middle = each_mirror.center + normal * radius
-      closest = at + heading * (middle - at).dot(heading)
-      half_chord = (radius * radius - (closest - middle).length_squared()).sqrt()
-      at = closest + heading * half_chord.copysign(radius)
-      normal = (middle - at) / radius
-    }
-
-    heading = heading - normal * (2.0 * heading.dot(normal))
-  }
-
-  Ray { at, heading }
 }
 
 data CurvedFold { heading: Heading, bend: i8 }

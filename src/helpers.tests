@@ -60,6 +60,39 @@ pub fn mirrors_for(folds: [Fold]) -> List<Mirror> {
 
 pub fn trace_of(folds: [Fold]) -> Trace { path.follow(entering(), mirrors_for(folds)) }
 
+// A real ray is a model that knows nothing of frames or wavefronts.
+pub data Ray { at: Vector, heading: Vector }
+
+pub fn real_ray(start: Vector, mirrors: [Mirror]) -> Ray {
+  var at = start, heading = vec3(1.0, 0.0, 0.0)
+  for each_mirror in mirrors {
+    var normal: Vector = each_mirror.facing
+    if each_mirror.curvature == 0.0 {
+      at = at + heading * ((each_mirror.center - at).dot(normal) / heading.dot(normal))
+    } else {
+      radius = 1.0 / each_mirror.curvature
+      middle = each_mirror.center + normal * radius
+      closest = at + heading * (middle - at).dot(heading)
+      half_chord = (radius * radius - (closest - middle).length_squared()).sqrt()
+      at = closest + heading * half_chord.copysign(radius)
+      normal = (middle - at) / radius
+    }
+
+    heading = heading - normal * (2.0 * heading.dot(normal))
+  }
+
+  Ray { at, heading }
+}
+
+// Up to four folds, curved either way or flat.
+pub fn any_folds(edit rng: Rng) -> List<Fold> {
+  List.filled_by(rng.below(5), _ => Fold {
+    to: any_direction(edit rng),
+    curvature: if rng.below(3) == 0 { 0.0 } else { between(edit rng, -0.005, 0.01) },
+    distance: between(edit rng, 30.0, 200.0),
+  })
+}
+
 pub fn box(low: [F64; 3], high: [F64; 3]) -> Obstacle {
   :box(space.Bounds { low: vector_of(low), high: vector_of(high) })
 }

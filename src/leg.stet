@@ -1,0 +1,71 @@
+// The straight runs of the beam, and its cross-section along each, to first order.
+import vectors { Vec2, vec2 }
+import ./frame { Vector }
+import ./path { Beam, Hit, Trace }
+
+// A beam that's any wider than this, in millimeters, isn't followed further.
+const widest = 1e9
+
+// A ray on the beam's edge, in terms of the carried frame's up and right. Unlike a wavefront's
+// curvature, it stays finite through a focus.
+data EdgeRay { offset: Vec2<F64>, slope: Vec2<F64> }
+
+fn EdgeRay.offset_at(self, along: F64) -> Vec2<F64> { @offset + @slope * along }
+
+// Returns the ray as it leaves the mirror, which has the same powers here as it has for the foci.
+fn EdgeRay.after(self, hit: Hit) -> EdgeRay {
+  carried = hit.leaving.frame
+  normal = hit.contact.normal
+  cosine = normal.dot(carried.forward)
+  lean = vec2(normal.dot(carried.up), normal.dot(carried.right))
+  offset = @offset_at(hit.contact.distance)
+  bend = (offset * cosine + lean * (lean.dot(offset) / cosine)) * (2.0 * hit.mirror.curvature)
+  EdgeRay { offset, slope: @slope - bend }
+}
+
+pub type Leg {
+  pub readonly start: Beam,
+  pub readonly length: F64,
+  edges: [EdgeRay; 2],  // They entered a quarter turn apart, and every other is a mix of the two.
+}
+
+pub fn Leg.point_at(self, along: F64) -> Vector { @start.position + @start.frame.forward * along }
+
+// Returns a and b, where the cross-section's edge is a * cos(t) + b * sin(t) from the central ray.
+pub fn Leg.section_at(self, along: F64) -> (Vector, Vector) {
+  (a, b) = (@edges[0].offset_at(along), @edges[1].offset_at(along))
+  carried = @start.frame
+  (carried.up * a.x + carried.right * a.y, carried.up * b.x + carried.right * b.y)
+}
+
+// Returns the cross-section's longest axis. That's a norm of a linear function, so it's convex
+// along the leg.
+pub fn Leg.width_at(self, along: F64) -> F64 {
+  (a, b) = (@edges[0].offset_at(along), @edges[1].offset_at(along))
+  (a + b.perpendicular()).length() + (a - b.perpendicular()).length()
+}
+
+// A convex width is greatest at one end.
+fn Leg.is_too_wide(self) -> Bool {
+  not (@width_at(0.0) <= widest and @width_at(@length) <= widest)
+}
+
+// Returns a leg for each hit, and then the last one. It stops before a leg that's too wide.
+pub fn follow(traced: Trace, diameter: F64, last_length: F64) -> List<Leg> {
+  var legs = List<Leg>()
+  var edges = [
+    EdgeRay { offset: vec2(diameter / 2.0, 0.0), slope: Vec2.zero() },
+    EdgeRay { offset: vec2(0.0, diameter / 2.0), slope: Vec2.zero() },
+  ]
+
+  for hit in traced.hits {
+    leg = Leg { start: hit.arriving, length: hit.contact.distance, edges }
+    if leg.is_too_wide() { return legs }
+    legs.push(leg)
+    edges = [edges[0].after(hit), edges[1].after(hit)]
+  }
+
+  last = Leg { start: traced.leaving, length: last_length, edges }
+  if not last.is_too_wide() { legs.push(last) }
+  legs
+}

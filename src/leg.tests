@@ -1,0 +1,72 @@
+import random
+import vectors { vec3 }
+import ./helpers { any_folds, entering, fold, is_near, mirrors_for, real_ray, trace_of }
+
+test "flat mirrors keep the beam's diameter, on legs that run from hit to hit" {
+  diameter = each(0.0, 10.0, 1e9)
+  legs = follow(trace_of([fold(0.0, 0.0, 1.0), fold(0.0, 1.0, 0.0)]), diameter, 40.0)
+  ends = [vec3(100.0, 0.0, 0.0), vec3(100.0, 0.0, 100.0), vec3(100.0, 40.0, 100.0)]
+  expect legs.size == 3
+  for at, leg in legs {
+    expect is_near(leg.point_at(leg.length), ends[at])
+    expect leg.width_at(0.0) == diameter and leg.width_at(leg.length) == diameter
+  }
+}
+
+test "a beam narrows to a focus and widens again, even with a mirror at that focus" {
+  folds = [fold(-1.0, 0.0, 0.0, 1.0 / 256.0), fold(1.0, 2.0, 3.0, each(0.0, 0.01), distance: 128.0)]
+  [_, narrowing, widening] = follow(trace_of(folds), 8.0, 100.0) else panic("there are three")
+  expect narrowing.width_at(32.0).is_near(6.0, 1e-9) and narrowing.width_at(128.0) <= 1e-9
+  expect widening.width_at(64.0).is_near(4.0, 1e-9)
+}
+
+test "an astigmatic beam is as wide as its wider section" {
+  // The foci are at 100 and 200 mm.
+  last = follow(trace_of([fold(0.0, 1.0, 0.0, 1.0 / (200.0 * 2.0.sqrt()))]), 12.0, 300.0)[1]
+  (along, width) = each((100.0, 6.0), (400.0 / 3.0, 4.0), (200.0, 12.0), (300.0, 24.0))
+  expect last.width_at(along).is_near(width, 1e-9)
+}
+
+test "the legs stop before one that's over 1e9 mm wide" {
+  // The width grows by a diameter in every 16 mm.
+  spreading = fold(-1.0, 0.0, 0.0, -1.0 / 32.0)
+  expect follow(trace_of([spreading]), 1e8, 144.0).size == 2
+  expect follow(trace_of([spreading]), 1e8, 144.001).size == 1
+
+  // The second mirror would narrow it again.
+  gathering = fold(1.0, 0.0, 0.0, 1.0 / 32.0, distance: 145.0)
+  expect follow(trace_of([spreading, gathering]), 1e8, 1.0).size == 1
+}
+
+test "a beam of no width keeps it, however much the mirrors would spread it" {
+  folds = List.filled_by(60, at => fold(if at % 2 == 0 { -1.0 } else { 1.0 }, 0.0, 0.0, -0.05, 1e8))
+  legs = follow(trace_of(folds), 0.0, 1e9)
+  expect legs.size == 61 and legs.all(leg => leg.width_at(leg.length) == 0.0)
+}
+
+test "the cross-section and its width are those of real rays around the central one" (seed: u64) {
+  var rng = random.new(seed)
+  mirrors = mirrors_for(any_folds(edit rng))
+  last = follow(path.follow(entering(), mirrors), 2.0, 300.0)[mirrors.size]
+  along = rng.float() * last.length
+  (a, b) = last.section_at(along)
+  width = last.width_at(along)
+
+  var furthest = 0.0
+  for degrees in 0..180 {
+    turn = F64(degrees).to_radians()
+    aside = vec3(0.0, -turn.sin(), turn.cos()) * 1e-4
+    [one, other] = [aside, aside * -1.0].map(start => {
+      ray = real_ray(start, mirrors)
+      forward = last.start.frame.forward
+      ray.at
+        + ray.heading * ((last.point_at(along) - ray.at).dot(forward) / ray.heading.dot(forward))
+    }) else panic("there are two")
+
+    edge = (one - other) / 2e-4
+    expect is_near(edge, a * turn.cos() + b * turn.sin(), 1e-4 * (1.0 + width))
+    furthest = max(furthest, edge.length())
+  }
+
+  expect width.is_near(2.0 * furthest, 1e-4 * (1.0 + width))
+}
