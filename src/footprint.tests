@@ -1,0 +1,67 @@
+import random
+import vectors { vec3 }
+import ./helpers { any_direction, any_folds, between, entering, fold, mirrors_for, toward }
+import ./mirror { Mirror }
+
+fn margin_on(only: Mirror, diameter: F64) -> F64 {
+  traced = path.follow(entering(), [only])
+  margin(leg.follow(traced, diameter, 0.0)[0], traced.hits[0])
+}
+
+test "a beam that's square on takes its radius and its offset from the margin" {
+  square = mirrors_for([fold(-1.0, 0.0, 0.0)])[0]
+  expect margin_on(square, 10.0).is_near(7.7, 1e-12)
+  expect margin_on(Mirror { ..square, center: vec3(100.0, 3.0, -4.0) }, 10.0).is_near(2.7, 1e-12)
+  expect margin_on(Mirror { ..square, center: vec3(100.0, 3.0, -4.0) }, 0.0).is_near(7.7, 1e-12)
+}
+
+test "at 45°, the footprint's furthest point may be on either axis, or on neither" {
+  tilted = mirrors_for([fold(0.0, 0.0, 1.0)])[0]
+  (center, furthest) = each(
+    (vec3(100.0, 0.0, 0.0), 200.0.sqrt()),
+    (vec3(103.0, 0.0, 3.0), 200.0.sqrt() + 18.0.sqrt()),
+    (vec3(100.0, 3.0, 0.0), 218.0.sqrt()),
+    (vec3(100.0, 12.0, 0.0), 22.0),
+  )
+  expect margin_on(Mirror { ..tilted, center }, 20.0).is_near(12.7 - furthest, 1e-12)
+}
+
+test "a grazing beam's footprint is long" {
+  facing = toward(-1e-6, 0.0, 1.0)
+  grazed = Mirror { center: vec3(100.0, 0.0, 0.0), facing, diameter: 1e6, curvature: 0.0 }
+  expect margin_on(grazed, 0.5).is_near(250_000.0, 1e-6)
+}
+
+test "no point around an ellipse is beyond its reach, and one is at it" (parts: [i8; 6]) {
+  [middle, a, b] =
+    [0, 2, 4].map(at => vec3(F64(parts[at]), F64(parts[at + 1]), 0.0)) else panic("there are three")
+  sampled = List
+      .filled_by(3600, step => (F64(step) / 10.0).to_radians())
+      .map(turn => (middle + a * turn.cos() + b * turn.sin()).length())
+      .max()
+    else panic("there are samples")
+  expect -1e-9 <= reach(middle, a, b) - sampled <= 2e-4
+}
+
+test "off center on a curved mirror, the margin is that of the beam's outermost ray" (seed: u64) {
+  var rng = random.new(seed)
+  var mirrors = mirrors_for(any_folds(edit rng) + [fold(-1.0, 0.2, 0.3)])
+  at = mirrors.size - 1
+  mirrors[at].curvature = between(edit rng, -0.02, 0.02)
+  mirrors[at].center = mirrors[at].center + any_direction(edit rng) * 2.0
+  traced = path.follow(entering(), mirrors)
+  hit = traced.hits.get(at) else return
+  arriving = leg.follow(traced, 6.0, 0.0)[at]
+
+  (a, b) = arriving.section_at(arriving.length)
+  (forward, normal) = (hit.arriving.frame.forward, hit.contact.normal)
+  var furthest = 0.0
+  for step in 0..3600 {
+    turn = (F64(step) / 10.0).to_radians()
+    start = hit.arriving.position + a * turn.cos() + b * turn.sin()
+    on_plane = start + forward * ((hit.contact.point - start).dot(normal) / forward.dot(normal))
+    furthest = max(furthest, (on_plane - hit.mirror.center).cross(hit.mirror.facing).length())
+  }
+
+  expect -1e-9 <= 12.7 - furthest - margin(arriving, hit) <= 1e-6 * furthest
+}
