@@ -1,0 +1,96 @@
+import random { Rng }
+import vectors { vec3 }
+import extra/space
+import ./frame { Frame, Vector }
+import ./helpers { any_direction, any_folds, between, box, fold, rod, trace_of }
+import ./mirror { Mirror }
+import ./path { Beam }
+import ./solid { Rod }
+
+// Runs along x from the origin.
+fn straight(diameter: F64, length: F64) -> Leg { leg.follow(trace_of([]), diameter, length)[0] }
+
+test "a gap is to the nearest point of the leg, which may be either end" {
+  (x, expected) = each((-9.0, 3.0), (37.0, 2.0), (103.0, 3.0))
+  block = Solid.of_obstacle(box([x, 4.0, -1.0], [x + 6.0, 9.0, 1.0]))
+  expect least(straight(4.0, 100.0), block).is_near(expected, 1e-9)
+}
+
+test "a sheet or a wire of no thickness is found anywhere along the longest leg" {
+  x = each(0.001, 123.456, 987_654_321.123)
+  thin = each(box([x, -1.0, -1.0], [x, 1.0, 1.0]), rod([x, -1.0, 0.0], [x, 1.0, 0.0], 0.0))
+  expect least(straight(0.0, 1e9), Solid.of_obstacle(thin)).is_near(0.0, 1e-9 + 1e-14 * x)
+}
+
+test "a leg of no length is a point" {
+  ball = Solid.of_obstacle(rod([9.0, 0.0, 0.0], [9.0, 0.0, 0.0], 2.0))
+  expect least(straight(4.0, 0.0), ball) == 6.0
+}
+
+test "the gap can be least where the beam is wide, and not where the ray is nearest" {
+  // The beam goes back along x, through a focus at x = 50, and is 60 mm wide at x = -100.
+  through = leg.follow(trace_of([fold(-1.0, 0.0, 0.0, 0.01)]), 20.0, 200.0)[1]
+  leaning = Solid.of_obstacle(rod([200.0, 25.0, 0.0], [-200.0, 45.0, 0.0], 0.0))
+  expect least(through, leaning).is_near(40.0 / 1.0025.sqrt() - 30.0, 1e-9)
+}
+
+test "a leg that runs for 1e9 mm beside a rod or a mirror is measured, and soon" (seed: u64) {
+  var rng = random.new(seed)
+  carried = Frame.upright(any_direction(edit rng), any_direction(edit rng), true) else return
+  start = Beam { position: carried.forward * -1e9 + any_direction(edit rng) * 1e8, frame: carried }
+  long = leg.follow(path.follow(start, []), 0.002, 1e9)[0]
+  [from, center, to] = [0.0, 5e8, 1e9].map(along => long.point_at(along) + carried.up * 0.003)
+    else panic("there are three")
+  for beside in [
+    Solid.of_obstacle(:rod(Rod { from, to, diameter: 0.0 })),
+    Solid.of_mirror(Mirror { center, facing: carried.up, diameter: 1e9, curvature: 0.0 }),
+  ] {
+    expect least(long, beside).is_near(0.002, 1e-5)
+  }
+}
+
+fn any_solid(edit rng: Rng, near: Vector) -> Solid {
+  [a, b] = [0, 1].map(_ => near + any_direction(edit rng) * between(edit rng, 0.0, 150.0))
+    else panic("there are two")
+  diameter = between(edit rng, 1.0, 60.0)
+  curvature = F64(rng.below(3) - 1) * between(edit rng, 0.0, 2.0 / diameter)
+  match rng.below(3) {
+    0 => Solid.of_obstacle(:box(space.Bounds.from_points([a, b])))
+    1 => Solid.of_obstacle(:rod(Rod { from: a, to: b, diameter }))
+    else =>
+      Solid.of_mirror(Mirror { center: a, facing: any_direction(edit rng), diameter, curvature })
+  }
+}
+
+// The model walks the leg in 1,000 steps, and then closes in on each dip that it passed.
+fn walked(run: Leg, thing: Solid, from: F64, to: F64, steps: Int = 1000) -> F64 {
+  places = List.filled_by(steps + 1, step => from + (to - from) * F64(step) / F64(steps))
+  gaps = places.map(along => thing.distance_to(run.point_at(along)) - run.width_at(along) / 2.0)
+  lowest = gaps.find_min_by(gap => gap) else panic("there are steps")
+  if to - from < 1e-10 { return gaps[lowest] }
+
+  var found = gaps[lowest]
+  for at in 0..=steps {
+    (before, after) = (max(at - 1, 0), min(at + 1, steps))
+    is_dip = steps == 1000 and gaps[at] < gaps[before] - 1e-9 and gaps[at] <= gaps[after]
+    if at == lowest or is_dip {
+      found = min(found, walked(run, thing, places[before], places[after], 20))
+    }
+  }
+
+  found
+}
+
+test "no point of any leg has a smaller gap, and some point has that one" (seed: u64) {
+  var rng = random.new(seed)
+  legs = leg.follow(trace_of(any_folds(edit rng)), between(edit rng, 0.0, 60.0), 400.0)
+  last = legs.last() else panic("the first leg isn't too wide")
+  thing = any_solid(edit rng, last.point_at(between(edit rng, 0.0, 400.0)))
+  expected = walked(last, thing, 0.0, 400.0)
+  expect least(last, thing).is_near(expected, 1e-8)
+
+  // A ceiling hides only the gaps that are above it.
+  slack = 10.0.pow(between(edit rng, -6.0, 2.0))
+  expect least(last, thing, expected + slack).is_near(expected, 1e-8)
+  expect least(last, thing, expected - slack) >= expected - 1e-8
+}
