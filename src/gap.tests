@@ -1,5 +1,4 @@
 import random { Rng }
-import vectors { vec3 }
 import extra/space
 import ./frame { Frame, Vector }
 import ./helpers { any_direction, any_folds, between, box, fold, rod, trace_of }

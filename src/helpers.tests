@@ -2,6 +2,7 @@
 import random { Rng }
 import vectors { Vec2, vec2, vec3 }
 import extra/space
+import ./clearance { Setup }
 import ./frame { Direction, Frame, Vector }
 import ./mirror { Mirror }
 import ./path { Beam, Trace }
@@ -91,6 +92,14 @@ pub fn any_folds(edit rng: Rng) -> List<Fold> {
     curvature: if rng.below(3) == 0 { 0.0 } else { between(edit rng, -0.005, 0.01) },
     distance: between(edit rng, 30.0, 200.0),
   })
+}
+
+pub fn setup_with(
+  beam_diameter: F64,
+  obstacles: [Obstacle] = [],
+  exit_length: F64 = 100.0,
+) -> Setup {
+  Setup { beam_diameter, exit_length, obstacles }
 }
 
 pub fn box(low: [F64; 3], high: [F64; 3]) -> Obstacle {

@@ -1,0 +1,88 @@
+// Checks that a traced beam clears the obstacles, the other mirrors and each mirror's rim.
+import ./footprint
+import ./gap
+import ./leg { Leg }
+import ./mirror { Mirror }
+import ./path { Trace }
+import ./solid { Obstacle, Solid }
+
+// What a layout adds to turn the check on.
+pub data Setup { beam_diameter: F64, exit_length: F64, obstacles: List<Obstacle> }
+
+pub type Thing = obstacle(Int) | mirror(Int)  // Each counts from 1.
+
+pub data Nearest { thing: Thing, gap: F64 }
+pub data Rim { width: F64, margin: F64 }
+
+// The least number that prints as 0.001.
+const least_printed = 0.0005
+
+pub fn Nearest.is_blocked(self) -> Bool { not (@gap >= least_printed) }
+
+pub fn Rim.is_clipped(self) -> Bool { not (@margin > -least_printed) }
+
+pub type Clearance {
+  pub readonly legs: List<Nearest?>,  // A leg has none if it has nothing to clear.
+  pub readonly rims: List<Rim>,
+  pub readonly is_too_wide: Bool,  // If so, both lists stop before that leg.
+}
+
+pub fn Clearance.is_clear(self) -> Bool {
+  not @is_too_wide
+    and not @legs.any(found => found is some(nearest) and nearest.is_blocked())
+    and not @rims.any(rim => rim.is_clipped())
+}
+
+// Returns none if the beam didn't get through.
+pub fn check(traced: Trace, setup: Setup) -> Clearance? {
+  if traced.stop is not none { return none }
+
+  mirrors = traced.hits.map(hit => hit.mirror)
+  things = things_among(setup.obstacles, mirrors)
+  followed = leg.follow(traced, setup.beam_diameter, setup.exit_length)
+  var legs = List<Nearest?>(), rims = List<Rim>()
+  for at, run in followed {
+    ends = mirrors[max(at - 1, 0)..min(at + 1, mirrors.size)]
+    legs.push(
+      nearest_to(run, things, thing => thing is :mirror(index) and ends.has(mirrors[index - 1]))
+    )
+    if traced.hits.get(at) is some(hit) {
+      rims.push(Rim { width: run.width_at(run.length), margin: footprint.margin(run, hit) })
+    }
+  }
+
+  Clearance { legs, rims, is_too_wide: followed.size <= mirrors.size }
+}
+
+// They're in the order that settles a tie.
+fn things_among(obstacles: [Obstacle], mirrors: [Mirror]) -> List<(Thing, Solid)> {
+  var things = List<(Thing, Solid)>()
+  for at, obstacle in obstacles {
+    things.push((:obstacle(at + 1), Solid.of_obstacle(obstacle)))
+  }
+
+  for at, mirror in mirrors { things.push((:mirror(at + 1), Solid.of_mirror(mirror))) }
+  things
+}
+
+// Returns the first thing with the least gap as printed.
+fn nearest_to(run: Leg, things: [(Thing, Solid)], is_exempt: fn(Thing) -> Bool) -> Nearest? {
+  var nearest: Nearest? = none, printed = F64.infinity()
+  for (thing, solid) in things {
+    if is_exempt(thing) { continue }
+
+    // Only a gap that's half a digit less can print as less.
+    ceiling = printed - 0.00049
+    found = gap.least(run, solid, ceiling)
+    if found >= ceiling or as_printed(found) >= printed { continue }
+
+    nearest = Nearest { thing, gap: found }
+    printed = as_printed(found)
+  }
+
+  nearest
+}
+
+fn as_printed(millimeters: F64) -> F64 {
+  millimeters.to_fixed(3).to_float() else panic("a printed number reads back")
+}

@@ -1,0 +1,122 @@
+import random
+import extra/space
+import ./helpers {
+  any_direction, any_folds, between, box, entering, fold, mirrors_for, rod, setup_with, trace_of,
+}
+import ./report
+import ./solid { Rod }
+
+fn checked(traced: Trace, setup: Setup) -> Clearance {
+  check(traced, setup) else panic("the beam gets through")
+}
+
+fn Clearance.things(self) -> List<Thing?> { @legs.map(nearest => nearest?.thing) }
+
+// Lies beside a beam along x, this far from its central ray.
+fn wall(y: F64) -> Obstacle { box([10.0, y, -5.0], [20.0, y + 1.0, 5.0]) }
+
+test "blocked and clipped change just where the printed number does" {
+  edge = each(0.0005, 0.0, -0.0005)
+  number = each(edge.nextafter(-1.0), edge, edge.nextafter(1.0))
+  printed = report.fixed(number, 3)
+  expect Nearest { thing: :obstacle(1), gap: number }.is_blocked() == (printed != "0.001")
+  expect Rim { width: 1.0, margin: number }.is_clipped() == (printed == "-0.001")
+}
+
+test "a blocked leg, a clipped rim or a leg that's too wide is enough to fail" {
+  back = trace_of([fold(-1.0, 0.0, 0.0)])
+  expect checked(back, setup_with(25.4, [wall(12.701)])).is_clear()
+  expect not checked(back, setup_with(25.4, [wall(12.7004)])).is_clear()
+  expect not checked(back, setup_with(25.402)).is_clear()
+
+  wide = checked(trace_of([fold(-1.0, 0.0, 0.0, -0.05)]), setup_with(20.0, exit_length: 1e9))
+  expect wide.is_too_wide and not wide.is_clear()
+  expect wide.legs == [none] and wide.rims.size == 1 and not wide.rims[0].is_clipped()
+}
+
+test "a trace that stopped early isn't checked" {
+  mirrors = mirrors_for([fold(0.0, 0.0, 1.0), fold(0.0, 1.0, 0.0)])
+  expect check(path.follow(entering(), mirrors.reversed()), setup_with(1.0)) is none
+}
+
+test "gaps that print the same are a tie, which the lowest number wins" {
+  (first, second, winner) = each((5.0004, 4.9996, 1), (4.99951, 4.999499, 2), (5.0, 5.0, 1))
+  expect checked(trace_of([]), setup_with(0.0, [wall(first), wall(second)])).things()
+    == [Thing.obstacle(winner)]
+}
+
+test "a leg has to clear the mirrors that aren't at its ends, and an obstacle wins a tie" {
+  // The fourth mirror stands in the first leg.
+  looped = trace_of([
+    fold(0.0, 0.0, 1.0),
+    fold(-1.0, 0.0, 0.0),
+    fold(0.0, 0.0, -1.0, distance: 50.0),
+    fold(0.0, 1.0, 0.0),
+  ])
+  expect checked(looped, setup_with(2.0)).things()[0] == Thing.mirror(4)
+  expect checked(looped, setup_with(2.0, [wall(9.0), wall(-0.5)])).things()[0] == Thing.obstacle(2)
+}
+
+test "a mirror that's passed twice doesn't block its own legs" {
+  [first, back] =
+    mirrors_for([fold(0.0, 0.0, 1.0), fold(0.0, 0.0, -1.0)]) else panic("there are two")
+  twice = checked(path.follow(entering(), [first, back, first]), setup_with(2.0))
+  expect twice.is_clear() and twice.things() == [Thing.mirror(2), none, none, Thing.mirror(2)]
+
+  other = Mirror { ..first, diameter: 25.0 }
+  expect not checked(path.follow(entering(), [first, back, other]), setup_with(2.0)).is_clear()
+}
+
+test "a mount just behind a mirror blocks a beam that never reaches it" {
+  mount = rod([103.0, 0.0, -20.0], [103.0, 0.0, 20.0], 2.0)
+  expect not checked(trace_of([fold(-1.0, 0.0, 0.0)]), setup_with(5.0, [mount])).is_clear()
+}
+
+test "a speck anywhere in the beam is never clear, whatever else is near" (seed: u64) {
+  var rng = random.new(seed)
+  traced = trace_of(any_folds(edit rng))
+  diameter = between(edit rng, 0.0, 8.0)
+  legs = leg.follow(traced, diameter, 300.0)
+  at = rng.below(legs.size)
+  along = rng.float() * legs[at].length
+  (a, b) = legs[at].section_at(along)
+  turn = space.direction(between(edit rng, 0.0, 7.0))
+  spot = legs[at].point_at(along) + a * turn.x + b * turn.y
+
+  var obstacles = List.filled_by(3, _ => {
+    center = spot + any_direction(edit rng) * between(edit rng, 5.0, 40.0)
+    Obstacle.rod(Rod { from: center, to: center, diameter: 1.0 })
+  })
+
+  obstacles.insert(rng.below(4), :box(space.Bounds.from_points([spot])))
+  found = checked(traced, setup_with(diameter, obstacles, 300.0))
+  expect not found.is_clear() and found.legs[at]?.is_blocked() == true
+}
+
+test "each leg names what a full search of every thing would" (seed: u64) {
+  var rng = random.new(seed)
+  mirrors = mirrors_for(any_folds(edit rng))
+  traced = path.follow(entering(), mirrors)
+
+  // These are so nearly the same that some tie and some don't.
+  (from, to) = (any_direction(edit rng) * 200.0, any_direction(edit rng) * 200.0)
+  obstacles =
+    List.filled_by(rng.below(5), _ => Obstacle.rod(Rod { from, to, diameter: rng.float() * 0.004 }))
+  found = checked(traced, setup_with(9.0, obstacles))
+  for at, run in leg.follow(traced, 9.0, 100.0) {
+    var gaps = List<(Thing, Text)>()
+    for index, obstacle in obstacles {
+      gaps.push(
+        (:obstacle(index + 1), report.fixed(gap.least(run, Solid.of_obstacle(obstacle)), 3))
+      )
+    }
+
+    for index, mirror in mirrors {
+      if index == at or index == at - 1 { continue }
+      gaps.push((:mirror(index + 1), report.fixed(gap.least(run, Solid.of_mirror(mirror)), 3)))
+    }
+
+    expect found.legs[at].map(nearest => (nearest.thing, report.fixed(nearest.gap, 3)))
+      == gaps.min_by(((_, printed)) => printed.to_float() else panic("it's a number"))
+  }
+}
