@@ -1,12 +1,13 @@
 // Puts a trace into words.
 import extra/space
+import ./clearance { Clearance, Nearest, Rim }
 import ./focus { FocalLengths, Focus, LineFocus }
 import ./frame { Frame, Vector }
 import ./image { Image }
 import ./mirror { Miss }
 import ./path { Hit, Stop, Trace }
 
-pub fn text(traced: Trace) -> Text {
+pub fn text(traced: Trace, checked: Clearance? = none) -> Text {
   var lines = List<Text>()
   for at, hit in traced.hits {
     lines.push(hit_line(at + 1, hit))
@@ -21,6 +22,8 @@ pub fn text(traced: Trace) -> Text {
     lines.push("Astigmatism:  {astigmatism_text(found)}")
     lines.append(focus_lines(found, seen.viewer))
   }
+
+  if checked is some(cleared) { lines.append(clearance_lines(cleared)) }
 
   lines.join("\n") + "\n"
 }
@@ -96,6 +99,37 @@ fn place_text(distance: F64?) -> Text {
   } else {
     "{digits} mm after the last mirror"
   }
+}
+
+fn clearance_lines(checked: Clearance) -> List<Text> {
+  var lines: List<Text> = [""]
+  for at, nearest in checked.legs {
+    lines.push("Leg {at + 1}: {leg_text(nearest)}")
+    if checked.rims.get(at) is some(rim) { lines.push("Rim {at + 1}: {rim_text(rim)}") }
+  }
+
+  if checked.is_too_wide { lines.push("Leg {checked.legs.size + 1}: too wide") }
+  lines.push("Clearance:    {verdict_text(checked)}")
+  lines
+}
+
+fn leg_text(found: Nearest?) -> Text {
+  nearest = found else return "nothing to clear"
+  name = match nearest.thing {
+    :obstacle(index) => "obstacle {index}"
+    :mirror(index) => "mirror {index}"
+  }
+
+  "gap {fixed(nearest.gap, 3)} mm to {name}{if nearest.is_blocked() { ", blocked" } else { "" }}"
+}
+
+fn rim_text(rim: Rim) -> Text {
+  "beam {fixed(rim.width, 3)} mm wide, margin {fixed(rim.margin, 3)} mm"
+    + if rim.is_clipped() { ", clipped" } else { "" }
+}
+
+pub fn verdict_text(checked: Clearance) -> Text {
+  if checked.is_clear() { "clear" } else { "fails" }
 }
 
 fn triple(v: Vector, places: Int) -> Text {

@@ -1,5 +1,8 @@
 import random { Rng }
-import ./helpers { Fold, Heading, any_direction, between, fold, trace_of }
+import ./clearance { Setup }
+import ./helpers {
+  Fold, Heading, any_direction, any_folds, between, box, fold, setup_with, trace_of,
+}
 import ./image { Rotation }
 import ./layout
 
@@ -69,6 +72,39 @@ test "with one focus on the last mirror and one at infinity, neither measure is 
 
 test "a layout with no mirrors has no blank line above its image" {
   expect text(trace_of([])).starts_with("Reflections:  0\n")
+}
+
+fn checked_text(folds: [Fold], setup: Setup) -> Text {
+  traced = trace_of(folds)
+  text(traced, clearance.check(traced, setup))
+}
+
+test "the check only adds to the report, and ends it with the verdict" (seed: u64) {
+  var rng = random.new(seed)
+  folds = any_folds(edit rng)
+  across_beam = box([10.0, -1.0, -1.0], [20.0, 1.0, 1.0])
+  report = checked_text(folds, setup_with(between(edit rng, 0.0, 50.0), [across_beam]))
+  expect report.starts_with(text(trace_of(folds)) + "\nLeg 1: gap ")
+  expect report.ends_with("\nClearance:    fails\n")
+}
+
+test "a gap or a margin just below zero has no sign" {
+  grazed = box([10.0, 12.7, -1.0], [20.0, 13.0, 1.0])
+  expect checked_text([fold(-1.0, 0.0, 0.0)], setup_with(25.4002, [grazed], 0.0))
+      .lines()
+      .last_items(4)
+    == [
+      "Leg 1: gap 0.000 mm to obstacle 1, blocked",
+      "Rim 1: beam 25.400 mm wide, margin 0.000 mm",
+      "Leg 2: gap 68.302 mm to obstacle 1",
+      "Clearance:    fails",
+    ]
+}
+
+test "a leg that's too wide replaces all that comes after it" {
+  folds = [fold(-1.0, 0.0, 0.0, -0.05), fold(1.0, 0.0, 0.0, distance: 1e9), fold(0.0, 1.0, 0.0)]
+  expect checked_text(folds, setup_with(20.0)).lines().last_items(3)
+    == ["Rim 1: beam 20.000 mm wide, margin 2.700 mm", "Leg 2: too wide", "Clearance:    fails"]
 }
 
 // The model starts from the answer. It picks each point of contact and the normal there, and then
