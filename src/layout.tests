@@ -1,4 +1,4 @@
-import ./helpers { entering, is_near }
+import ./helpers { box, entering, is_near, rod, setup_with }
 
 const sample = `
   {
@@ -22,6 +22,7 @@ test "a mirror is flat and an inch across unless it says otherwise" {
     facing: vec3(-1.0, 0.0, 0.0),
     diameter: 25.4,
     curvature: 0.0,
+    listed_tilt: (180.0, 0.0),
   }
 
   convex = Mirror {
@@ -29,6 +30,7 @@ test "a mirror is flat and an inch across unless it says otherwise" {
     facing: vec3(0.0, 1.0, 0.0),
     diameter: 50.0,
     curvature: -0.005,
+    listed_tilt: (90.0, 0.0),
   }
 
   expect parse(sample) == Layout { beam: entering(), mirrors: [flat, convex] }
@@ -104,4 +106,99 @@ test "a mistake that's in no field names the mirror or the layout" {
 test "an unknown field that's named like the last possible mirror is refused" {
   name = "mirrors[9223372036854775807]"
   expect problem(`"beam"`, "\"{name}\"").starts_with("{name}: ")
+}
+
+fn with_field(field: Str) -> Text { sample.replace(`"mirrors"`, field + `, "mirrors"`) }
+
+fn field_problem(field: Str) -> Text { problem(sample, with_field(field)) }
+
+// The obstacle is listed second.
+fn obstacle_problem(fields: Str) -> Text {
+  field_problem(`"obstacles": [{"min": [0, 0, 0], "max": [0, 0, 0]}, {` + fields + "}]")
+}
+
+test "any one of three fields turns the check on, even at its default" {
+  expect parse(sample).setup is none
+  expect parse(with_field(each(`"exit_length": 100`, `"obstacles": []`))).setup == setup_with(0.0)
+  expect parse(sample.replace(`"up"`, `"diameter": 0, "up"`)).setup == setup_with(0.0)
+}
+
+test "obstacles are read in order, and a box may be flat and a rod's ends equal" {
+  given = with_field(`
+    "exit_length": 7,
+    "obstacles": [
+      {"from": [1, 2, 3], "to": [1, 2, 3], "diameter": 0},
+      {"min": [1, 2, 3], "max": [4, 2, 6]}
+    ]
+    `)
+  listed = [rod([1.0, 2.0, 3.0], [1.0, 2.0, 3.0], 0.0), box([1.0, 2.0, 3.0], [4.0, 2.0, 6.0])]
+  expect parse(given).setup == setup_with(0.0, listed, 7.0)
+}
+
+test "the check's sizes may be from 0 to 1e9, and no more" {
+  (size, is_allowed) = each(("0", true), ("1e9", true), ("-1e-300", false), ("1000000001", false))
+  for (place, found) in [
+    ("beam.diameter", problem(`"up"`, "\"diameter\": {size}, \"up\"")),
+    ("exit_length", field_problem(`"exit_length": ` + size)),
+    (
+      "obstacle 2: diameter",
+      obstacle_problem(`"from": [0, 0, 0], "to": [0, 0, 0], "diameter": ` + size),
+    ),
+  ] {
+    expect found == if is_allowed { "none" } else { "{place}: must be from 0 to 1e9" }
+  }
+}
+
+test "an obstacle's coordinates keep their limits" {
+  name = each("min", "max", "from", "to")
+  expect obstacle_problem("\"{name}\": [0, -1000000001, 0]")
+    == "obstacle 2: {name}: must be from -1e9 to 1e9"
+}
+
+test "an obstacle has all of a box's fields or all of a rod's, and no others" {
+  fields = [
+    `"min": [0, 0, 0]`,
+    `"max": [1, 1, 1]`,
+    `"from": [0, 0, 0]`,
+    `"to": [1, 1, 1]`,
+    `"diameter": 1`,
+    `"radius": 1`,
+  ]
+  for choice in 0..64 {
+    chosen = List.filled_by(6, at => at).filter(at => (choice >> at) % 2 == 1)
+    found = obstacle_problem(chosen.map(at => fields[at]).join(", "))
+    expect if chosen == [0, 1] or chosen == [2, 3, 4] {
+      found == "none"
+    } else {
+      found.starts_with("obstacle 2: ")
+    }
+  }
+
+  expect obstacle_problem(fields[0]) == "obstacle 2: max: is needed"
+}
+
+test "min can't be above max on any axis" {
+  expect obstacle_problem(
+    `"max": [0, 0, 0], "min": ` + each("[1, 0, 0]", "[0, 1, 0]", "[-1, -1, 1e-9]")
+  ) == "obstacle 2: min can't be above max"
+}
+
+test "a null doesn't turn the check off, though it still makes a mirror flat" {
+  name = each("exit_length", "obstacles")
+  expect field_problem("\"{name}\": null").starts_with("{name}: ")
+  expect problem(`"up"`, `"diameter": null, "up"`).starts_with("beam.diameter: ")
+  expect obstacle_problem(`"min": [0, 0, 0], "max": [0, 0, 0], "to": null`)
+    .starts_with("obstacle 2: to: ")
+  expect problem("-200", "null") == "none"
+}
+
+test "a mirror is listed again only if its numbers are the same" {
+  (again, is_same) = each(
+    (`"azimuth": 180.0, "elevation": -0, "diameter": 25.4`, true),
+    (`"azimuth": -180, "elevation": 0`, false),
+  )
+  mirrors = parse(
+    sample.replace(`"mirrors": [`, `"mirrors": [{"position": [1e2, 0, 0], ` + again + "},")
+  ).mirrors
+  expect (mirrors[0] == mirrors[1]) == is_same
 }

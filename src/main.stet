@@ -2,6 +2,7 @@
 import cli
 import io
 import system
+import ./clearance
 import ./layout
 import ./path
 import ./report
@@ -20,6 +21,7 @@ table Exit     | code: u8 {
   missed       | 1
   bad_input    | 2
   write_failed | 3
+  not_clear    | 4
 }
 
 data Failure { exit: Exit, message: Text }
@@ -48,17 +50,19 @@ fn run(options: Options) -> Exit {
   source = read_source(options.layout)
   given = layout.parse(source) catch e { fail Failure { exit: :bad_input, message: e.message } }
   traced = path.follow(given.beam, given.mirrors)
+  checked = if given.setup is some(setup) { clearance.check(traced, setup) } else { none }
   if options.svg is some(file) {
     save_drawing(file, source, sheet.draw(traced, given.mirrors)) catch io.Error(e) {
       fail Failure { exit: :write_failed, message: "{e}" }
     }
   }
 
-  io.with_stdout(add => add(report.text(traced))) catch e {
+  io.with_stdout(add => add(report.text(traced, checked))) catch e {
     fail Failure { exit: :write_failed, message: "the report is incomplete: {e}" }
   }
 
-  if traced.stop is none { :got_through } else { :missed }
+  if traced.stop is not none { return :missed }
+  if checked is some(found) and not found.is_clear() { :not_clear } else { :got_through }
 }
 
 fn main() -> u8 {

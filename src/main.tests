@@ -2,6 +2,7 @@
 import server/scenarios { CommandResult, read_file, run_command }
 
 const periscope: Str = embed "../examples/periscope.json"
+const obstacles: Str = embed "../examples/obstacles.json"
 
 const first_hit = "Mirror 1: hit at (150.000, 0.000, 0.000), 0.000 mm off center, incidence 45.000°"
 
@@ -104,6 +105,172 @@ test "a drawing that can't be saved is an error" with scenarios {
       exit_code: 3,
       stderr: "periscope: \"x/out.svg\": no such file or folder\n",
     }
+  })
+}
+
+// Expects the report that the layout gives without the check, and then these lines.
+fn expect_check(input: Str, exit_code: u8, lines: [Str]) {
+  given = layout.parse(input)
+  stdout = report.text(path.follow(given.beam, given.mirrors)) + "\n" + lines.join("\n") + "\n"
+  with_tool(() => {
+    expect run_command("", input: input) == CommandResult { exit_code, stdout }
+  })
+}
+
+// Returns a layout whose beam enters along x.
+fn along_x(diameter: Int?, rest: Str) -> Text {
+  beam = `"position": [0, 0, 0], "direction": [1, 0, 0], "up": [0, 0, 1], "right": [0, -1, 0]`
+  width = if diameter is some(millimeters) { ", \"diameter\": {millimeters}" } else { "" }
+  "\{\"beam\": \{{beam}{width}}, {rest}}"
+}
+
+test "a periscope clears a box and a rod" with scenarios {
+  expect_check(obstacles, 0, [
+    "Leg 1: gap 15.000 mm to obstacle 1",
+    "Rim 1: beam 10.000 mm wide, margin 17.929 mm",
+    "Leg 2: gap 25.000 mm to obstacle 1",
+    "Rim 2: beam 10.000 mm wide, margin 17.929 mm",
+    "Leg 3: gap 9.000 mm to obstacle 2",
+    "Clearance:    clear",
+  ])
+}
+
+test "a beam that overfills a tilted mirror is clipped" with scenarios {
+  input = along_x(20, `
+    "mirrors": [
+      {"position": [100, 3, 0], "azimuth": 180, "elevation": 45}
+    ]
+    `)
+  expect_check(input, 4, [
+    "Leg 1: nothing to clear",
+    "Rim 1: beam 20.000 mm wide, margin -2.065 mm, clipped",
+    "Leg 2: nothing to clear",
+    "Clearance:    fails",
+  ])
+}
+
+test "a beam that runs through a later mirror is blocked" with scenarios {
+  input = along_x(none, `
+    "mirrors": [
+      {"position": [200, 0, 0], "azimuth": 180, "elevation": 45},
+      {"position": [200, 0, 100], "azimuth": 180, "elevation": -45},
+      {"position": [100, 0, 100], "azimuth": 0, "elevation": -45},
+      {"position": [100, 0, 0], "azimuth": 90, "elevation": 45}
+    ],
+    "obstacles": []
+    `)
+  expect_check(input, 4, [
+    "Leg 1: gap 0.000 mm to mirror 4, blocked",
+    "Rim 1: beam 0.000 mm wide, margin 12.700 mm",
+    "Leg 2: gap 87.300 mm to mirror 4",
+    "Rim 2: beam 0.000 mm wide, margin 12.700 mm",
+    "Leg 3: gap 91.462 mm to mirror 1",
+    "Rim 3: beam 0.000 mm wide, margin 12.700 mm",
+    "Leg 4: gap 91.462 mm to mirror 1",
+    "Rim 4: beam 0.000 mm wide, margin 12.700 mm",
+    "Leg 5: gap 91.462 mm to mirror 1",
+    "Clearance:    fails",
+  ])
+}
+
+test "an astigmatic beam passes a slot near its foci" with scenarios {
+  input = along_x(20, `
+    "mirrors": [
+      {"position": [100, 0, 0], "azimuth": 135, "elevation": 0,
+       "diameter": 50, "radius_of_curvature": 400}
+    ],
+    "obstacles": [
+      {"min": [109, 180, -20], "max": [140, 190, 20]},
+      {"min": [60, 180, -20], "max": [91, 190, 20]}
+    ],
+    "exit_length": 250
+    `)
+  expect_check(input, 0, [
+    "Leg 1: gap 170.000 mm to obstacle 2",
+    "Rim 1: beam 20.000 mm wide, margin 10.858 mm",
+    "Leg 2: gap 5.358 mm to obstacle 1",
+    "Clearance:    clear",
+  ])
+}
+
+test "a double pass clears its own mirror, and is blocked on its way out" with scenarios {
+  input = along_x(4, `
+    "mirrors": [
+      {"position": [100, 0, 0], "azimuth": 180, "elevation": 45},
+      {"position": [100, 0, 60], "azimuth": 0, "elevation": -90},
+      {"position": [100, 0, 0], "azimuth": 180, "elevation": 45}
+    ],
+    "obstacles": [
+      {"min": [-60, -10, -10], "max": [-30, 10, 10]}
+    ],
+    "exit_length": 140
+    `)
+  expect_check(input, 4, [
+    "Leg 1: gap 28.000 mm to obstacle 1",
+    "Rim 1: beam 4.000 mm wide, margin 9.872 mm",
+    "Leg 2: gap 128.000 mm to obstacle 1",
+    "Rim 2: beam 4.000 mm wide, margin 10.700 mm",
+    "Leg 3: gap 128.000 mm to obstacle 1",
+    "Rim 3: beam 4.000 mm wide, margin 9.872 mm",
+    "Leg 4: gap -2.000 mm to obstacle 1, blocked",
+    "Clearance:    fails",
+  ])
+}
+
+test "a beam is reshaped by curved mirrors that aren't in one plane" with scenarios {
+  input = along_x(20, `
+    "mirrors": [
+      {"position": [160, 0, 0], "azimuth": 163.61, "elevation": 42.52, "diameter": 50},
+      {"position": [160, 40, 130], "azimuth": 27.37, "elevation": -49.03,
+       "diameter": 50, "radius_of_curvature": 1500},
+      {"position": [280, 150, 130], "azimuth": -128.68, "elevation": -48.56, "diameter": 50},
+      {"position": [300, 150, 30], "azimuth": 26.89, "elevation": 50.06,
+       "diameter": 50, "radius_of_curvature": 400}
+    ],
+    "obstacles": [
+      {"min": [190, -20, 0], "max": [270, 110, 100]},
+      {"from": [380, 160, -50], "to": [370, 170, 90], "diameter": 12.7}
+    ],
+    "exit_length": 300
+    `)
+  expect_check(input, 0, [
+    "Leg 1: gap 20.000 mm to obstacle 1",
+    "Rim 1: beam 20.000 mm wide, margin 10.858 mm",
+    "Leg 2: gap 19.995 mm to obstacle 1",
+    "Rim 2: beam 20.000 mm wide, margin 9.190 mm",
+    "Leg 3: gap 20.345 mm to obstacle 1",
+    "Rim 3: beam 17.252 mm wide, margin 14.877 mm",
+    "Leg 4: gap 34.579 mm to obstacle 1",
+    "Rim 4: beam 15.531 mm wide, margin 16.438 mm",
+    "Leg 5: gap 1.430 mm to obstacle 2",
+    "Clearance:    clear",
+  ])
+}
+
+test "a miss gets no verdict, even if the beam was blocked before it" with scenarios {
+  input = along_x(10, `
+    "mirrors": [
+      {"position": [150, 0, 0], "azimuth": 180, "elevation": 45, "diameter": 50},
+      {"position": [150, 40, 120], "azimuth": 180, "elevation": -45, "diameter": 50}
+    ],
+    "obstacles": [{"min": [40, -30, -20], "max": [120, 30, 80]}]
+    `)
+  stdout = "{first_hit}\n\nStopped at mirror 2: the ray passes 15.000 mm outside its rim\n"
+  with_tool(() => {
+    expect run_command("", input: input) == CommandResult { exit_code: 1, stdout }
+  })
+}
+
+test "an obstacle that can't be used is refused by its number" with scenarios {
+  input = along_x(10, `
+    "mirrors": [],
+    "obstacles": [
+      {"from": [170, 80, 0], "to": [170, 80, 200], "diameter": 12},
+      {"min": [40, -30, 20], "max": [120, 30, 10]}
+    ]
+    `)
+  with_tool(() => {
+    expect run_command("", input: input) == refused("obstacle 2: min can't be above max")
   })
 }
 

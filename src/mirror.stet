@@ -14,6 +14,10 @@ pub data Mirror {
   facing: Direction,  // The normal at the center, on the side that reflects.
   diameter: F64,
   curvature: F64,  // One over the radius of curvature. It's positive for a concave mirror.
+
+  // The azimuth and elevation as the layout gave them. Two mirrors are equal, and so make a double
+  // pass, only if they were listed with the same numbers.
+  listed_tilt: (F64, F64)? = none,
 }
 
 pub data Contact { point: Vector, normal: Direction, distance: F64 }
