@@ -2,6 +2,7 @@
 // spare corner.
 import markup
 import vectors { vec2 }
+import ./clearance { Setup }
 import ./mirror { Mirror }
 import ./path { Trace }
 import ./summary
@@ -16,11 +17,12 @@ table cell_of(view: View) -> Point {
   :side  => vec2(1.0, 1.0)
 }
 
-pub fn draw(traced: Trace, mirrors: [Mirror]) -> Text {
-  scene = Scene.new(traced, mirrors)
+pub fn draw(traced: Trace, mirrors: [Mirror], setup: Setup? = none) -> Text {
+  scene = Scene.new(traced, mirrors, setup)
   panels = View.all.map(view => panel(view.title, cell_of(view), scene.draw(view)))
   summary_panel = panel("Image, looking along the beam", vec2(1.0, 0.0), summary.draw(traced))
-  svg.document(corner_of(vec2(2.0, 2.0)), panels + [summary_panel])
+  styles: List<Html> = if setup is none { [] } else { [svg.overlay_style] }
+  svg.document(corner_of(vec2(2.0, 2.0)), styles + panels + [summary_panel])
 }
 
 fn panel(title: Str, cell: Point, shapes: [Html]) -> Html {

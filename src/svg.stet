@@ -6,6 +6,9 @@ pub type Point = Vec2<F64>
 
 const style: Html = embed "style.html"
 
+// Only a drawing with the clearance check needs this.
+pub const overlay_style: Html = embed "overlay.html"
+
 pub fn document(size: Point, shapes: [Html]) -> Text {
   width = pixels(size.x)
   height = pixels(size.y)

@@ -1,16 +1,23 @@
 // Draws the mirrors and the beam as they look from one side.
+part overlay
+
 import markup
 import vectors { vec2, vec3 }
 import extra/space
+import ./clearance { Setup }
 import ./frame { Vector }
 import ./mirror { Mirror }
 import ./path { Beam, Trace }
+import ./solid { Obstacle }
 import ./svg { Point }
 
 pub const panel_size = vec2(500.0, 380.0)
 
 // The space around the layout, for labels and arrows.
 const margin = 56.0
+
+// With no mirrors, a scene can be a single point. Even the smallest mirror needs more than this.
+const least_mm_per_pixel = 1e-6
 
 // The axes are 0, 1 and 2 for x, y and z.
 pub table View | title: Str | rightward: vectors.Axis | upward: vectors.Axis {
@@ -29,9 +36,16 @@ fn View.toward_reader(self) -> Vector {
 }
 
 // What the views show. They share a center and a scale, so that they line up.
-pub type Scene { traced: Trace, mirrors: [Mirror], end: Vector, center: Vector, pixels_per_mm: F64 }
+pub type Scene {
+  traced: Trace,
+  mirrors: [Mirror],
+  obstacles: List<Obstacle>,
+  end: Vector,
+  center: Vector,
+  pixels_per_mm: F64,
+}
 
-pub fn Scene.new(traced: Trace, mirrors: [Mirror]) -> Scene {
+pub fn Scene.new(traced: Trace, mirrors: [Mirror], setup: Setup? = none) -> Scene {
   var bounds = space.Bounds.from_points([traced.entering.position])
   for each_mirror in mirrors {
     // A curved face and its backing lie between the rim and a copy of it around the center.
@@ -41,21 +55,33 @@ pub fn Scene.new(traced: Trace, mirrors: [Mirror]) -> Scene {
     }
   }
 
-  end = traced.leaving.position + traced.leaving.frame.forward * last_leg(traced, mirrors, bounds)
+  last_length = last_leg(traced, mirrors, setup, bounds)
+  end = traced.leaving.position + traced.leaving.frame.forward * last_length
   bounds = bounds.expand_to_point(end)
 
+  obstacles = setup?.obstacles else []
+  for obstacle in obstacles { bounds = bounds.union(obstacle.bounds()) }
+
   room = panel_size - vec2(margin, margin) * 2.0
-  var mm_per_pixel = 0.0
+  var mm_per_pixel = least_mm_per_pixel
   for view in View.all {
     mm_per_pixel = max(mm_per_pixel, (view.flatten(bounds.size()) / room).max_abs_component())
   }
 
-  Scene { traced, mirrors, end, center: bounds.center(), pixels_per_mm: 1.0 / mm_per_pixel }
+  Scene {
+    traced,
+    mirrors,
+    obstacles,
+    end,
+    center: bounds.center(),
+    pixels_per_mm: 1.0 / mm_per_pixel,
+  }
 }
 
 // Returns how much of the leaving beam to draw. A lost ray goes as far as the mirror that it
 // missed.
-fn last_leg(traced: Trace, mirrors: [Mirror], bounds: space.Bounds<F64>) -> F64 {
+fn last_leg(traced: Trace, mirrors: [Mirror], setup: Setup?, bounds: space.Bounds<F64>) -> F64 {
+  if traced.stop is none and setup is some(given) { return given.exit_length }
   if mirrors.is_empty() { return 100.0 }
 
   usual = bounds.size().max_abs_component() * 0.45
@@ -75,6 +101,7 @@ pub fn Scene.draw(self, view: View) -> List<Html> {
     .sorted_by(at => @mirrors[at].center.dot(view.toward_reader()))
   for at in far_to_near { shapes.push(@mirror_shapes(view, at)) }
 
+  shapes.append(@obstacle_shapes(view))
   shapes.append(@beam_shapes(view))
   shapes.append(@frame_arrows(view))
   shapes.append(@labels(view).map(label => label.draw()))
@@ -148,7 +175,7 @@ fn Scene.leg_arrows(self, view: View, beam: Beam, end: Vector) -> Html {
   "{up}{right}"
 }
 
-// A short line leads from the name to a point on the mirror's rim.
+// A short line leads from the name to a point on a mirror's rim, or on an obstacle's outline.
 data Label { name: Text, at: Point, on_rim: Point }
 
 fn Label.draw(self) -> Html {
@@ -165,13 +192,17 @@ fn Scene.labels(self, view: View) -> List<Label> {
   var placed = List<Label>()
   for at in order {
     choices = @label_choices(view, at).sorted_by(label => @is_on_neighbor(view, at, label.at))
-    if choices.first_where(label => placed.all(other => is_clear(label.at, other.at)))
-        is some(free) {
-      placed.push(free)
-    }
+    place_label(edit placed, choices)
   }
 
+  for at in 0..@obstacles.size { place_label(edit placed, @obstacle_label_choices(view, at)) }
   placed
+}
+
+fn place_label(edit placed: List<Label>, choices: [Label]) {
+  if choices.first_where(label => placed.all(other => is_clear(label.at, other.at))) is some(free) {
+    placed.push(free)
+  }
 }
 
 fn is_clear(a: Point, b: Point) -> Bool { ((a - b) / label_size).max_abs_component() >= 1.0 }
@@ -179,11 +210,14 @@ fn is_clear(a: Point, b: Point) -> Bool { ((a - b) / label_size).max_abs_compone
 // Returns places around a mirror, starting behind it, where the beam isn't.
 fn Scene.label_choices(self, view: View, at: Int) -> List<Label> {
   outline = rim(@mirrors[at]).map(point => @place(view, point))
-  behind = view.flatten(@mirrors[at].facing * -1.0).normalize() else vec2(0.0, -1.0)
+  labels_around("M{at + 1}", outline, heading_of(view.flatten(@mirrors[at].facing * -1.0)))
+}
+
+fn labels_around(name: Str, outline: [Point], first_heading: Point) -> List<Label> {
   [0.0, 45.0, -45.0, 90.0, -90.0, 135.0, -135.0, 180.0].map(degrees => {
-    heading = behind.rotate(space.direction_from_degrees(degrees))
-    on_rim = outline.max_by(point => point.dot(heading)) else panic("a rim has points")
-    Label { name: "M{at + 1}", at: on_rim + heading * 24.0, on_rim }
+    heading = first_heading.rotate(space.direction_from_degrees(degrees))
+    on_rim = outline.max_by(point => point.dot(heading)) else panic("an outline has points")
+    Label { name, at: on_rim + heading * 24.0, on_rim }
   })
 }
 

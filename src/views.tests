@@ -1,7 +1,7 @@
 import random
 import ./helpers {
-  Fold, Heading, any_direction, between, entering, fold, is_drawn_at, mirrors_for, shapes_in,
-  toward,
+  Fold, Heading, any_direction, between, box, entering, fold, is_drawn_at, mirrors_for, rod,
+  setup_with, shapes_in, toward,
 }
 
 fn up_and_over() -> List<Mirror> { mirrors_for([fold(0.0, 0.0, 1.0), fold(0.0, 1.0, 0.0)]) }
@@ -165,4 +165,67 @@ test "a label keeps off the next mirror" {
   scene = Scene.new(path.follow(entering(), mirrors), mirrors)
   expect scene.is_on_neighbor(:top, 0, scene.label_choices(:top, 0)[0].at)
   expect not scene.is_on_neighbor(:top, 0, scene.labels(:top)[0].at)
+}
+
+fn Scene.text(self, view: View) -> Text { @draw(view).map(shape => shape.xml()).join("") }
+
+test "a box and a rod are drawn in place and numbered in each view, even after a miss" {
+  view = each(View.all)
+  mirrors = each(up_and_over(), up_and_over().reversed())
+  (from, to) = (vec3(170.0, 80.0, 0.0), vec3(170.0, 50.0, 0.0))
+  listed = [
+    box([40.0, -30.0, 20.0], [90.0, 30.0, 80.0]),
+    rod([170.0, 80.0, 0.0], [170.0, 50.0, 0.0], 12.0),
+  ]
+  scene = Scene.new(path.follow(entering(), mirrors), mirrors, setup_with(0.0, listed))
+  drawing = scene.text(view)
+  expect drawing.contains(">O1<") and drawing.contains(">O2<")
+
+  [block, post] = shapes_in(drawing, "obstacle") else panic("there are two obstacles")
+  for (x, y, z) in [(40.0, -30.0, 20.0), (90.0, -30.0, 80.0), (40.0, 30.0, 80.0)] {
+    expect block.any(point => is_drawn_at(point, scene.place(view, vec3(x, y, z))))
+  }
+
+  // It reaches as far each way as a ball at one end or the other.
+  for heading in [vec2(1.0, 0.0), vec2(-1.0, 0.0), vec2(0.0, 1.0), vec2(0.0, -1.0)] {
+    furthest = max(scene.place(view, from).dot(heading), scene.place(view, to).dot(heading))
+    expect post.map(point => point.dot(heading)).max() is some(reach)
+      and reach.is_near(furthest + 6.0 * scene.pixels_per_mm, 0.051)
+  }
+}
+
+test "the last leg ends at the exit length, but a lost ray ends where it did" {
+  setup = setup_with(0.0, [box([900.0; 3], [901.0; 3])], 7.0)
+  through = Scene.new(path.follow(entering(), up_and_over()), up_and_over(), setup)
+  expect (through.end - vec3(100.0, 7.0, 100.0)).length() <= 1e-9
+
+  mirrors = up_and_over().reversed()
+  lost = path.follow(entering(), mirrors)
+  expect Scene.new(lost, mirrors, setup).end == Scene.new(lost, mirrors).end
+}
+
+test "a scene that's only a point is drawn" {
+  setup = setup_with(0.0, [rod([0.0; 3], [0.0; 3], 0.0)], each(0.0, 1e-320))
+  drawing = Scene.new(path.follow(entering(), []), [], setup).text(each(View.all))
+  expect shapes_in(drawing, "obstacle")[0].all(point => point == panel_size / 2.0)
+}
+
+test "in a crowd, every obstacle and each label that fits is on the panel" (seed: u64, view: View) {
+  var rng = random.new(seed)
+  listed = List.filled_by(rng.below(40), at => {
+    corner = [0, 1, 2].map(_ => between(edit rng, -900.0, 900.0))
+    from = [corner[0], corner[1], corner[2]]
+    to = [from[0] + 50.0, from[1], from[2] + rng.float() * 400.0]
+    if at % 2 == 0 { box(from, to) } else { rod(from, to, rng.float() * 900.0) }
+  })
+
+  scene = Scene.new(path.follow(entering(), up_and_over()), up_and_over(), setup_with(0.0, listed))
+  outlines = shapes_in(scene.text(view), "obstacle")
+  expect outlines.size == listed.size and outlines.all(points => points.all(is_on_panel))
+
+  labels = scene.labels(view)
+  for at, label in labels {
+    expect is_on_panel(label.at - label_size / 2.0) and is_on_panel(label.at + label_size / 2.0)
+    expect labels[..at].all(other => is_clear(label.at, other.at))
+  }
 }
