@@ -1,5 +1,6 @@
 // The straight runs of the beam, and its cross-section along each, to first order.
 import vectors { Vec2, vec2 }
+import extra/space
 import ./frame { Vector }
 import ./path { Beam, Hit, Trace }
 
@@ -43,6 +44,13 @@ pub fn Leg.section_at(self, along: F64) -> (Vector, Vector) {
 pub fn Leg.width_at(self, along: F64) -> F64 {
   (a, b) = (@edges[0].offset_at(along), @edges[1].offset_at(along))
   (a + b.perpendicular()).length() + (a - b.perpendicular()).length()
+}
+
+// Holds the whole beam, since a convex width can't bulge past what it is at the ends.
+pub fn Leg.bounds(self) -> space.Bounds<F64> { @bounds_at(0.0).union(@bounds_at(@length)) }
+
+fn Leg.bounds_at(self, along: F64) -> space.Bounds<F64> {
+  space.Bounds.from_points([@point_at(along)]).expand(@width_at(along) / 2.0)
 }
 
 // A convex width is greatest at one end.

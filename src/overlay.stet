@@ -37,3 +37,41 @@ fn Scene.obstacle_label_choices(self, view: View, at: Int) -> List<Label> {
   outward = heading_of(view.flatten(@obstacles[at].bounds().center() - @center))
   labels_around("O{at + 1}", @obstacle_outline(view, @obstacles[at]), outward)
 }
+
+// The shapes are opaque and their group isn't, so that they don't darken where they overlap.
+fn Scene.width_shapes(self, view: View) -> List<Html> {
+  if @legs.is_empty() { return [] }
+
+  [svg.group("widths", vec2(0.0, 0.0), @legs.flat_map(run => @leg_width(view, run)))]
+}
+
+// Draws a leg as a round tube of its width. Its ends are all that shows from end on.
+fn Scene.leg_width(self, view: View, run: Leg) -> List<Html> {
+  forward = run.start.frame.forward
+  heading = heading_of(view.flatten(forward))
+  squash = forward.dot(view.toward_reader()).abs()
+  ends = [0.0, run.length].map(along => List.filled_by(36, step => {
+    turn = space.direction_from_degrees(F64(step) * 10.0)
+    @tube_point(view, run, along, vec2(turn.x * squash, turn.y).rotate(heading))
+  }))
+
+  stations = [0.0] + @stations_after(run, 0.0, run.length)
+  aside = heading.perpendicular()
+  band = stations.map(along => @tube_point(view, run, along, aside))
+    + stations.reversed().map(along => @tube_point(view, run, along, aside * -1.0))
+  [svg.polygon("width", band)] + ends.map(end => svg.polygon("width end", end))
+}
+
+// The offset is from the central ray, in half widths.
+fn Scene.tube_point(self, view: View, run: Leg, along: F64, offset: Point) -> Point {
+  @place(view, run.point_at(along)) + offset * (run.width_at(along) / 2.0 * @pixels_per_mm)
+}
+
+// Returns enough places along a leg for straight lines to follow its width, even through a focus.
+fn Scene.stations_after(self, run: Leg, from: F64, to: F64) -> List<F64> {
+  middle = (from + to) / 2.0
+  sag = (run.width_at(from) + run.width_at(to)) / 2.0 - run.width_at(middle)
+  if sag * @pixels_per_mm <= 0.2 { return [to] }
+
+  @stations_after(run, from, middle) + @stations_after(run, middle, to)
+}

@@ -6,6 +6,7 @@ import vectors { vec2, vec3 }
 import extra/space
 import ./clearance { Setup }
 import ./frame { Vector }
+import ./leg { Leg }
 import ./mirror { Mirror }
 import ./path { Beam, Trace }
 import ./solid { Obstacle }
@@ -40,6 +41,7 @@ pub type Scene {
   traced: Trace,
   mirrors: [Mirror],
   obstacles: List<Obstacle>,
+  legs: List<Leg>,  // Those that have a width to show.
   end: Vector,
   center: Vector,
   pixels_per_mm: F64,
@@ -62,6 +64,10 @@ pub fn Scene.new(traced: Trace, mirrors: [Mirror], setup: Setup? = none) -> Scen
   obstacles = setup?.obstacles else []
   for obstacle in obstacles { bounds = bounds.union(obstacle.bounds()) }
 
+  diameter = setup?.beam_diameter else 0.0
+  legs: List<Leg> = if diameter == 0.0 { [] } else { leg.follow(traced, diameter, last_length) }
+  for run in legs { bounds = bounds.union(run.bounds()) }
+
   room = panel_size - vec2(margin, margin) * 2.0
   var mm_per_pixel = least_mm_per_pixel
   for view in View.all {
@@ -72,6 +78,7 @@ pub fn Scene.new(traced: Trace, mirrors: [Mirror], setup: Setup? = none) -> Scen
     traced,
     mirrors,
     obstacles,
+    legs,
     end,
     center: bounds.center(),
     pixels_per_mm: 1.0 / mm_per_pixel,
@@ -102,6 +109,7 @@ pub fn Scene.draw(self, view: View) -> List<Html> {
   for at in far_to_near { shapes.push(@mirror_shapes(view, at)) }
 
   shapes.append(@obstacle_shapes(view))
+  shapes.append(@width_shapes(view))
   shapes.append(@beam_shapes(view))
   shapes.append(@frame_arrows(view))
   shapes.append(@labels(view).map(label => label.draw()))

@@ -1,7 +1,7 @@
 import random
 import ./helpers {
-  Fold, Heading, any_direction, between, box, entering, fold, is_drawn_at, mirrors_for, rod,
-  setup_with, shapes_in, toward,
+  Fold, Heading, any_direction, any_folds, between, box, entering, fold, is_drawn_at, mirrors_for,
+  rod, setup_with, shapes_in, toward,
 }
 
 fn up_and_over() -> List<Mirror> { mirrors_for([fold(0.0, 0.0, 1.0), fold(0.0, 1.0, 0.0)]) }
@@ -228,4 +228,38 @@ test "in a crowd, every obstacle and each label that fits is on the panel" (seed
     expect is_on_panel(label.at - label_size / 2.0) and is_on_panel(label.at + label_size / 2.0)
     expect labels[..at].all(other => is_clear(label.at, other.at))
   }
+}
+
+test "each leg is drawn to the beam's width, and end on it's a circle" {
+  scene = Scene.new(path.follow(entering(), up_and_over()), up_and_over(), setup_with(10.0))
+  front = scene.text(:front)
+  bands = shapes_in(front, "width")
+  expect bands.size == 3 and bands[0].size == 4
+  for at, (x, z) in [(0.0, -5.0), (100.0, -5.0), (100.0, 5.0), (0.0, 5.0)] {
+    expect is_drawn_at(bands[0][at], scene.place(:front, vec3(x, 0.0, z)))
+  }
+
+  exit = scene.place(:front, scene.end)
+  expect shapes_in(front, "width end")[5]
+    .all(point => (point - exit).length().is_near(5.0 * scene.pixels_per_mm, 0.08))
+}
+
+test "a beam is drawn narrowing to its focus, wherever that is on the leg" {
+  mirrors = mirrors_for([fold(-1.0, 0.0, 0.0, 1.0 / 74.0)])
+  scene = Scene.new(path.follow(entering(), mirrors), mirrors, setup_with(20.0, [], 300.0))
+  waist = scene.place(:top, vec3(63.0, 0.0, 0.0))
+  expect shapes_in(scene.text(:top), "width")[1].any(point => (point - waist).length() <= 1.5)
+}
+
+test "a beam's width is on the panel, however far it spreads" (seed: u64, view: View) {
+  var rng = random.new(seed)
+  mirrors = mirrors_for(any_folds(edit rng))
+  [diameter, length] =
+    [0, 1].map(_ => 10.0.pow(between(edit rng, -3.0, 9.0))) else panic("there are two")
+  drawing = Scene.new(path.follow(entering(), mirrors), mirrors, setup_with(diameter, [], length))
+    .text(view)
+  expect shapes_in(drawing, "width").size >= 1
+  expect (shapes_in(drawing, "width") + shapes_in(drawing, "width end")).all(
+    points => points.all(is_on_panel)
+  )
 }
