@@ -52,7 +52,11 @@ fn run(options: Options) -> Exit {
   traced = path.follow(given.beam, given.mirrors)
   checked = if given.setup is some(setup) { clearance.check(traced, setup) } else { none }
   if options.svg is some(file) {
-    save_drawing(file, source, sheet.draw(traced, given.mirrors, given.setup)) catch io.Error(e) {
+    save_drawing(
+      file,
+      source,
+      sheet.draw(traced, given.mirrors, given.setup, checked),
+    ) catch io.Error(e) {
       fail Failure { exit: :write_failed, message: "{e}" }
     }
   }

@@ -274,6 +274,29 @@ test "an obstacle that can't be used is refused by its number" with scenarios {
   })
 }
 
+test "the drawing gives the report's verdict, and none after a miss" with scenarios {
+  (before, after, exit_code, verdict) = each(
+    ("170", "170", 0, "Clearance: clear"),
+    ("170", "160", 4, "Clearance: fails"),
+    ("-45", "45", 1, ""),
+  )
+  input = obstacles.replace(before, after)
+  with_tool(() => {
+    ran = run_command("--svg out.svg", input: input)
+    expect ran == run_command("", input: input) and Int(ran.exit_code) == exit_code
+
+    drawing = read_file("out.svg") else panic("it's saved")
+    expect drawing.split_in(ascii_set("<>"))
+        .filter(words => words.starts_with("Clearance"))
+        .join("")
+      == verdict
+    expect drawing.count(">O1<") == 3 and drawing.count(">O2<") == 3
+    expect drawing.count("class='blocked'") == if exit_code == 4 { 3 } else { 0 }
+    expect drawing.contains(">blocked, clipped or too wide<") == (exit_code != 1)
+    expect drawing.contains(".blocked \{")
+  })
+}
+
 table Offset | text: Str {
   zero       | "0"
   tiny       | "1e-300"

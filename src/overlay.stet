@@ -75,3 +75,30 @@ fn Scene.stations_after(self, run: Leg, from: F64, to: F64) -> List<F64> {
 
   @stations_after(run, from, middle) + @stations_after(run, middle, to)
 }
+
+// These go over all the mirrors, so that one in front or a second pass can't hide a clipped rim.
+fn Scene.fault_shapes(self, view: View, checked: Clearance) -> List<Html> {
+  var shapes = List<Html>()
+  for at, found in checked.rims {
+    if found.is_clipped() {
+      shapes.push(svg.polygon("clipped", rim(@mirrors[at]).map(point => @place(view, point))))
+    }
+  }
+
+  for at, found in checked.legs {
+    if found is some(nearest) and nearest.is_blocked() { shapes.push(@blocked_line(view, at)) }
+  }
+
+  if checked.is_too_wide { shapes.push(@blocked_line(view, checked.legs.size)) }
+  shapes
+}
+
+fn Scene.blocked_line(self, view: View, at: Int) -> Html {
+  (from, to) = if @traced.hits.get(at) is some(hit) {
+    (hit.arriving.position, hit.contact.point)
+  } else {
+    (@traced.leaving.position, @end)
+  }
+
+  svg.line("blocked", [@place(view, from), @place(view, to)])
+}

@@ -2,6 +2,7 @@
 import markup
 import vectors { vec2 }
 import extra/space
+import ./clearance { Clearance }
 import ./focus
 import ./image { Image }
 import ./path { Trace }
@@ -38,10 +39,11 @@ fn Pose.apply(self, point: Point) -> Point {
   flipped.rotate(space.direction_from_degrees(@degrees))
 }
 
-pub fn draw(traced: Trace) -> List<Html> {
+pub fn draw(traced: Trace, has_overlay: Bool = false, checked: Clearance? = none) -> List<Html> {
   // A layout may have its right on the viewer's left, and then that arrow starts out there.
   side = if traced.entering.frame.is_right_handed() { 1.0 } else { -1.0 }
   var shapes = [field("Entering", 135.0, Pose {}, side)] + legend()
+  if has_overlay { shapes.append(overlay_legend(checked is not none)) }
 
   if traced.stop is some(stop) {
     shapes.push(svg.text("centered", vec2(365.0, 139.0), "No image"))
@@ -53,6 +55,11 @@ pub fn draw(traced: Trace) -> List<Html> {
   if image.seen_after(traced) is some(seen) and focus.after(traced) is some(found) {
     shapes.push(field("Leaving", 365.0, Pose.of(seen), side))
     shapes.append(verdict(headline(seen), "Astigmatism: {report.astigmatism_text(found)}"))
+  }
+
+  if checked is some(found) {
+    word = report.verdict_text(found)
+    shapes.push(svg.text("verdict centered {word}", vec2(middle, 330.0), "Clearance: {word}"))
   }
 
   shapes
@@ -93,9 +100,23 @@ fn legend() -> List<Html> {
   ]
 }
 
-fn legend_entry(x: F64, name: Str, sample: Html) -> Html {
-  svg.group("legend", vec2(x, panel_size.y - 30.0), [
-    sample,
-    svg.text("name", vec2(26.0, 9.0), name),
-  ])
+// After a miss nothing is checked, so nothing could be marked.
+fn overlay_legend(is_checked: Bool) -> List<Html> {
+  [
+    (30.0, "width", "widths"),
+    (112.0, "obstacle", "obstacles obstacle"),
+    (256.0, "blocked, clipped or too wide", "fault"),
+  ].first_items(if is_checked { 3 } else { 2 })
+    .map(((x, name, class)) => {
+      legend_entry(
+        x,
+        name,
+        svg.rectangle(class, vec2(0.0, 0.0), vec2(20.0, 10.0)),
+        panel_size.y - 15.0,
+      )
+    })
+}
+
+fn legend_entry(x: F64, name: Str, sample: Html, y: F64 = panel_size.y - 30.0) -> Html {
+  svg.group("legend", vec2(x, y), [sample, svg.text("name", vec2(26.0, 9.0), name)])
 }

@@ -4,7 +4,7 @@ part overlay
 import markup
 import vectors { vec2, vec3 }
 import extra/space
-import ./clearance { Setup }
+import ./clearance { Clearance, Setup }
 import ./frame { Vector }
 import ./leg { Leg }
 import ./mirror { Mirror }
@@ -101,7 +101,7 @@ fn Scene.place(self, view: View, point: Vector) -> Point {
   panel_size / 2.0 + view.flatten(point - @center) * @pixels_per_mm
 }
 
-pub fn Scene.draw(self, view: View) -> List<Html> {
+pub fn Scene.draw(self, view: View, checked: Clearance? = none) -> List<Html> {
   var shapes = List<Html>()
   far_to_near = List
     .filled_by(@mirrors.size, at => at)
@@ -109,6 +109,7 @@ pub fn Scene.draw(self, view: View) -> List<Html> {
   for at in far_to_near { shapes.push(@mirror_shapes(view, at)) }
 
   shapes.append(@obstacle_shapes(view))
+  if checked is some(found) { shapes.append(@fault_shapes(view, found)) }
   shapes.append(@width_shapes(view))
   shapes.append(@beam_shapes(view))
   shapes.append(@frame_arrows(view))

@@ -167,7 +167,9 @@ test "a label keeps off the next mirror" {
   expect not scene.is_on_neighbor(:top, 0, scene.labels(:top)[0].at)
 }
 
-fn Scene.text(self, view: View) -> Text { @draw(view).map(shape => shape.xml()).join("") }
+fn Scene.text(self, view: View, checked: Clearance? = none) -> Text {
+  @draw(view, checked).map(shape => shape.xml()).join("")
+}
 
 test "a box and a rod are drawn in place and numbered in each view, even after a miss" {
   view = each(View.all)
@@ -262,4 +264,34 @@ test "a beam's width is on the panel, however far it spreads" (seed: u64, view: 
   expect (shapes_in(drawing, "width") + shapes_in(drawing, "width end")).all(
     points => points.all(is_on_panel)
   )
+}
+
+test "just the legs that are blocked and the mirrors that are clipped stand out" {
+  view = each(View.all)
+  var mirrors = up_and_over()
+  mirrors[1].diameter = 10.0
+  traced = path.follow(entering(), mirrors)
+  (y, z, from, to) = each(
+    (0.0, 50.0, vec3(100.0, 0.0, 0.0), vec3(100.0, 0.0, 100.0)),
+    (70.0, 100.0, vec3(100.0, 0.0, 100.0), vec3(100.0, 100.0, 100.0)),
+  )
+  setup = setup_with(10.0, [box([100.0, y, z], [100.0, y, z])])
+  scene = Scene.new(traced, mirrors, setup)
+  drawing = scene.text(view, clearance.check(traced, setup))
+
+  [line] = shapes_in(drawing, "blocked") else panic("one leg is blocked")
+  expect is_drawn_at(line[0], scene.place(view, from))
+    and is_drawn_at(line[1], scene.place(view, to))
+  [outline] = shapes_in(drawing, "clipped") else panic("one mirror is clipped")
+  expect is_drawn_at(outline[0], scene.place(view, rim(mirrors[1])[0]))
+}
+
+test "a leg that's too wide stands out, and has no width drawn" {
+  mirrors = mirrors_for([fold(-1.0, 0.0, 0.0, -0.05)])
+  (traced, setup) = (path.follow(entering(), mirrors), setup_with(20.0, [], 1e9))
+  scene = Scene.new(traced, mirrors, setup)
+  drawing = scene.text(:top, clearance.check(traced, setup))
+  expect shapes_in(drawing, "width").size == 1
+  expect shapes_in(drawing, "blocked") is [line]
+    and is_drawn_at(line[1], scene.place(:top, scene.end))
 }
