@@ -118,7 +118,7 @@ fn expect_check(input: Str, exit_code: u8, lines: [Str]) {
 }
 
 // Returns a layout whose beam enters along x.
-fn along_x(diameter: Int?, rest: Str) -> Text {
+fn along_x(diameter: Str?, rest: Str) -> Text {
   beam = `"position": [0, 0, 0], "direction": [1, 0, 0], "up": [0, 0, 1], "right": [0, -1, 0]`
   width = if diameter is some(millimeters) { ", \"diameter\": {millimeters}" } else { "" }
   "\{\"beam\": \{{beam}{width}}, {rest}}"
@@ -136,11 +136,14 @@ test "a periscope clears a box and a rod" with scenarios {
 }
 
 test "a beam that overfills a tilted mirror is clipped" with scenarios {
-  input = along_x(20, `
-    "mirrors": [
-      {"position": [100, 3, 0], "azimuth": 180, "elevation": 45}
-    ]
-    `)
+  input = along_x(
+    "20",
+    `
+      "mirrors": [
+        {"position": [100, 3, 0], "azimuth": 180, "elevation": 45}
+      ]
+      `,
+  )
   expect_check(input, 4, [
     "Leg 1: nothing to clear",
     "Rim 1: beam 20.000 mm wide, margin -2.065 mm, clipped",
@@ -174,17 +177,20 @@ test "a beam that runs through a later mirror is blocked" with scenarios {
 }
 
 test "an astigmatic beam passes a slot near its foci" with scenarios {
-  input = along_x(20, `
-    "mirrors": [
-      {"position": [100, 0, 0], "azimuth": 135, "elevation": 0,
-       "diameter": 50, "radius_of_curvature": 400}
-    ],
-    "obstacles": [
-      {"min": [109, 180, -20], "max": [140, 190, 20]},
-      {"min": [60, 180, -20], "max": [91, 190, 20]}
-    ],
-    "exit_length": 250
-    `)
+  input = along_x(
+    "20",
+    `
+      "mirrors": [
+        {"position": [100, 0, 0], "azimuth": 135, "elevation": 0,
+         "diameter": 50, "radius_of_curvature": 400}
+      ],
+      "obstacles": [
+        {"min": [109, 180, -20], "max": [140, 190, 20]},
+        {"min": [60, 180, -20], "max": [91, 190, 20]}
+      ],
+      "exit_length": 250
+      `,
+  )
   expect_check(input, 0, [
     "Leg 1: gap 170.000 mm to obstacle 2",
     "Rim 1: beam 20.000 mm wide, margin 10.858 mm",
@@ -194,17 +200,20 @@ test "an astigmatic beam passes a slot near its foci" with scenarios {
 }
 
 test "a double pass clears its own mirror, and is blocked on its way out" with scenarios {
-  input = along_x(4, `
-    "mirrors": [
-      {"position": [100, 0, 0], "azimuth": 180, "elevation": 45},
-      {"position": [100, 0, 60], "azimuth": 0, "elevation": -90},
-      {"position": [100, 0, 0], "azimuth": 180, "elevation": 45}
-    ],
-    "obstacles": [
-      {"min": [-60, -10, -10], "max": [-30, 10, 10]}
-    ],
-    "exit_length": 140
-    `)
+  input = along_x(
+    "4",
+    `
+      "mirrors": [
+        {"position": [100, 0, 0], "azimuth": 180, "elevation": 45},
+        {"position": [100, 0, 60], "azimuth": 0, "elevation": -90},
+        {"position": [100, 0, 0], "azimuth": 180, "elevation": 45}
+      ],
+      "obstacles": [
+        {"min": [-60, -10, -10], "max": [-30, 10, 10]}
+      ],
+      "exit_length": 140
+      `,
+  )
   expect_check(input, 4, [
     "Leg 1: gap 28.000 mm to obstacle 1",
     "Rim 1: beam 4.000 mm wide, margin 9.872 mm",
@@ -218,21 +227,24 @@ test "a double pass clears its own mirror, and is blocked on its way out" with s
 }
 
 test "a beam is reshaped by curved mirrors that aren't in one plane" with scenarios {
-  input = along_x(20, `
-    "mirrors": [
-      {"position": [160, 0, 0], "azimuth": 163.61, "elevation": 42.52, "diameter": 50},
-      {"position": [160, 40, 130], "azimuth": 27.37, "elevation": -49.03,
-       "diameter": 50, "radius_of_curvature": 1500},
-      {"position": [280, 150, 130], "azimuth": -128.68, "elevation": -48.56, "diameter": 50},
-      {"position": [300, 150, 30], "azimuth": 26.89, "elevation": 50.06,
-       "diameter": 50, "radius_of_curvature": 400}
-    ],
-    "obstacles": [
-      {"min": [190, -20, 0], "max": [270, 110, 100]},
-      {"from": [380, 160, -50], "to": [370, 170, 90], "diameter": 12.7}
-    ],
-    "exit_length": 300
-    `)
+  input = along_x(
+    "20",
+    `
+      "mirrors": [
+        {"position": [160, 0, 0], "azimuth": 163.61, "elevation": 42.52, "diameter": 50},
+        {"position": [160, 40, 130], "azimuth": 27.37, "elevation": -49.03,
+         "diameter": 50, "radius_of_curvature": 1500},
+        {"position": [280, 150, 130], "azimuth": -128.68, "elevation": -48.56, "diameter": 50},
+        {"position": [300, 150, 30], "azimuth": 26.89, "elevation": 50.06,
+         "diameter": 50, "radius_of_curvature": 400}
+      ],
+      "obstacles": [
+        {"min": [190, -20, 0], "max": [270, 110, 100]},
+        {"from": [380, 160, -50], "to": [370, 170, 90], "diameter": 12.7}
+      ],
+      "exit_length": 300
+      `,
+  )
   expect_check(input, 0, [
     "Leg 1: gap 20.000 mm to obstacle 1",
     "Rim 1: beam 20.000 mm wide, margin 10.858 mm",
@@ -248,13 +260,16 @@ test "a beam is reshaped by curved mirrors that aren't in one plane" with scenar
 }
 
 test "a miss gets no verdict, even if the beam was blocked before it" with scenarios {
-  input = along_x(10, `
-    "mirrors": [
-      {"position": [150, 0, 0], "azimuth": 180, "elevation": 45, "diameter": 50},
-      {"position": [150, 40, 120], "azimuth": 180, "elevation": -45, "diameter": 50}
-    ],
-    "obstacles": [{"min": [40, -30, -20], "max": [120, 30, 80]}]
-    `)
+  input = along_x(
+    "10",
+    `
+      "mirrors": [
+        {"position": [150, 0, 0], "azimuth": 180, "elevation": 45, "diameter": 50},
+        {"position": [150, 40, 120], "azimuth": 180, "elevation": -45, "diameter": 50}
+      ],
+      "obstacles": [{"min": [40, -30, -20], "max": [120, 30, 80]}]
+      `,
+  )
   stdout = "{first_hit}\n\nStopped at mirror 2: the ray passes 15.000 mm outside its rim\n"
   with_tool(() => {
     expect run_command("", input: input) == CommandResult { exit_code: 1, stdout }
@@ -262,13 +277,16 @@ test "a miss gets no verdict, even if the beam was blocked before it" with scena
 }
 
 test "an obstacle that can't be used is refused by its number" with scenarios {
-  input = along_x(10, `
-    "mirrors": [],
-    "obstacles": [
-      {"from": [170, 80, 0], "to": [170, 80, 200], "diameter": 12},
-      {"min": [40, -30, 20], "max": [120, 30, 10]}
-    ]
-    `)
+  input = along_x(
+    "10",
+    `
+      "mirrors": [],
+      "obstacles": [
+        {"from": [170, 80, 0], "to": [170, 80, 200], "diameter": 12},
+        {"min": [40, -30, 20], "max": [120, 30, 10]}
+      ]
+      `,
+  )
   with_tool(() => {
     expect run_command("", input: input) == refused("obstacle 2: min can't be above max")
   })
@@ -340,5 +358,40 @@ test "extreme layouts give finite numbers" (odd: [OddMirror; 3]) {
     traced = path.follow(given.beam, given.mirrors)
     output = (report.text(traced) + sheet.draw(traced, given.mirrors)).replace("at infinity", "")
     expect not output.lower_ascii().contains("nan") and not output.lower_ascii().contains("inf")
+  }
+}
+
+table Length | text: Str {
+  zero       | "0"
+  tiny       | "1e-320"
+  usual      | "10"
+  most       | "1e9"
+}
+
+data OddCheck { diameter: Length, exit_length: Length, rod: Length, from: Offset, to: Offset }
+
+test "extreme layouts give finite gaps and margins, and a verdict just if they get through" (
+  odd: [OddMirror; 3],
+  check: OddCheck,
+) {
+  (from, to) = (check.from.text, check.to.text)
+  fields = """
+    "exit_length": {check.exit_length.text},
+    "obstacles": [
+      \{"from": [{from}, 0, {to}], "to": [{to}, {from}, 0], "diameter": {check.rod.text}},
+      \{"min": [{from}, -1e9, {to}], "max": [1e9, {from}, {to}]}
+    ]
+    """
+  for count in 0..=3 {
+    listed = odd[..count].map(each_mirror => each_mirror.json()).join(",")
+    input = along_x(check.diameter.text, "\"mirrors\": [{listed}], {fields}")
+    given = layout.parse(input)
+    traced = path.follow(given.beam, given.mirrors)
+    checked = clearance.check(traced, given.setup else panic("the check is on"))
+    output = (
+      report.text(traced, checked) + sheet.draw(traced, given.mirrors, given.setup, checked)
+    ).replace("at infinity", "")
+    expect not output.lower_ascii().contains("nan") and not output.lower_ascii().contains("inf")
+    expect output.count("Clearance:") == if traced.stop is none { 2 } else { 0 }
   }
 }
