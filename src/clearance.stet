@@ -28,6 +28,14 @@ pub type Clearance {
 }
 
 pub fn Clearance.is_clear(self) -> Bool {
+  // The numbers are written out, so that a slip in the constant is caught. A NaN is never clear.
+  claim result
+    == (not @is_too_wide
+      and (every found in @legs {
+        if found is some(nearest) { nearest.gap >= 0.0005 }
+      })
+      and (every rim in @rims { rim.margin > -0.0005 }))
+
   not @is_too_wide
     and not @legs.any(found => found is some(nearest) and nearest.is_blocked())
     and not @rims.any(rim => rim.is_clipped())
@@ -35,6 +43,13 @@ pub fn Clearance.is_clear(self) -> Bool {
 
 // Returns none if the beam didn't get through.
 pub fn check(traced: Trace, setup: Setup) -> Clearance? {
+  claim (result is none) == (traced.stop is not none)
+
+  // Unless the beam grows too wide, every leg and every rim counts toward the verdict.
+  claim if result is some(checked) and not checked.is_too_wide {
+    checked.legs.size == traced.hits.size + 1 and checked.rims.size == traced.hits.size
+  }
+
   if traced.stop is not none { return none }
 
   mirrors = traced.hits.map(hit => hit.mirror)
@@ -42,6 +57,8 @@ pub fn check(traced: Trace, setup: Setup) -> Clearance? {
   followed = leg.follow(traced, setup.beam_diameter, setup.exit_length)
   var legs = List<Nearest?>(), rims = List<Rim>()
   for at, run in followed {
+    invariant legs.size == at and rims.size == min(at, traced.hits.size)
+
     ends = mirrors[max(at - 1, 0)..min(at + 1, mirrors.size)]
     legs.push(
       nearest_to(run, things, thing => thing is :mirror(index) and ends.has(mirrors[index - 1]))

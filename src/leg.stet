@@ -60,13 +60,20 @@ fn Leg.is_too_wide(self) -> Bool {
 
 // Returns a leg for each hit, and then the last one. It stops before a leg that's too wide.
 pub fn follow(traced: Trace, diameter: F64, last_length: F64) -> List<Leg> {
+  // No leg is skipped or cut short, and none is over 1e9 mm wide at either end.
+  claim result.size <= traced.hits.size + 1
+  claim every at, leg in result { is_leg_of(leg, traced, at, last_length) }
+  claim every leg in result { leg.width_at(0.0) <= 1e9 and leg.width_at(leg.length) <= 1e9 }
+
   var legs = List<Leg>()
   var edges = [
     EdgeRay { offset: vec2(diameter / 2.0, 0.0), slope: Vec2.zero() },
     EdgeRay { offset: vec2(0.0, diameter / 2.0), slope: Vec2.zero() },
   ]
 
-  for hit in traced.hits {
+  for at, hit in traced.hits {
+    invariant legs.size == at
+
     leg = Leg { start: hit.arriving, length: hit.contact.distance, edges }
     if leg.is_too_wide() { return legs }
     legs.push(leg)
@@ -76,4 +83,12 @@ pub fn follow(traced: Trace, diameter: F64, last_length: F64) -> List<Leg> {
   last = Leg { start: traced.leaving, length: last_length, edges }
   if not last.is_too_wide() { legs.push(last) }
   legs
+}
+
+spec fn is_leg_of(leg: Leg, traced: Trace, at: Int, last_length: F64) -> Bool {
+  if traced.hits.get(at) is some(hit) {
+    identical(leg.start, hit.arriving) and identical(leg.length, hit.contact.distance)
+  } else {
+    identical(leg.start, traced.leaving) and identical(leg.length, last_length)
+  }
 }
