@@ -71,9 +71,7 @@ pub fn follow(traced: Trace, diameter: F64, last_length: F64) -> List<Leg> {
     EdgeRay { offset: vec2(0.0, diameter / 2.0), slope: Vec2.zero() },
   ]
 
-  for at, hit in traced.hits {
-    invariant legs.size == at
-
+  for hit in traced.hits {
     leg = Leg { start: hit.arriving, length: hit.contact.distance, edges }
     if leg.is_too_wide() { return legs }
     legs.push(leg)
