@@ -8,7 +8,16 @@ fn Scene.obstacle_shapes(self, view: View) -> List<Html> {
   outlines = @obstacles
     .sorted_by(obstacle => -view.flatten(obstacle.bounds().size()).length())
     .map(obstacle => svg.polygon("obstacle", @obstacle_outline(view, obstacle)))
-  [svg.group("obstacles", vec2(0.0, 0.0), outlines)]
+  specks = @obstacles.filter_map(obstacle => @speck(view, obstacle.bounds()))
+  [svg.group("obstacles", vec2(0.0, 0.0), outlines + specks)]
+}
+
+// An obstacle that's too small to see gets a dot as well.
+fn Scene.speck(self, view: View, bounds: space.Bounds<F64>) -> Html? {
+  if view.flatten(bounds.size()).length() * @pixels_per_mm >= 3.0 { return none }
+
+  center = @place(view, bounds.center())
+  svg.line("speck", [center, center])
 }
 
 fn Scene.obstacle_outline(self, view: View, obstacle: Obstacle) -> List<Point> {

@@ -295,3 +295,11 @@ test "a leg that's too wide stands out, and has no width drawn" {
   expect shapes_in(drawing, "blocked") is [line]
     and is_drawn_at(line[1], scene.place(:top, scene.end))
 }
+
+test "a wire that's seen end on is a dot" {
+  wire = rod([50.0, 30.0, 0.0], [50.0, 30.0, 80.0], 0.0)
+  scene = Scene.new(path.follow(entering(), up_and_over()), up_and_over(), setup_with(0.0, [wire]))
+  expect shapes_in(scene.text(:front), "speck").is_empty()
+  expect shapes_in(scene.text(:top), "speck") is [dot]
+    and is_drawn_at(dot[0], scene.place(:top, vec3(50.0, 30.0, 0.0)))
+}
