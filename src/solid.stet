@@ -37,9 +37,10 @@ pub fn Solid.of_mirror(mirror: Mirror) -> Solid {
   radius = mirror.diameter / 2.0
   curvature = mirror.curvature.abs()
 
-  // One rounding of a hemisphere's curvature would take 1e-8 of the radius off its sag.
-  is_hemisphere = curvature * radius >= 1.0 - F64.epsilon()
-  depth = if is_hemisphere { radius } else { mirror.sag(radius).abs() }
+  // This is the sag at the rim, with more care near a hemisphere. There, one rounding of the sine
+  // would take 1e-8 of the radius off it.
+  sine = if curvature * radius >= 1.0 - F64.epsilon() { 1.0 } else { curvature * radius }
+  depth = sine * radius / (1.0 + ((1.0 - sine) * (1.0 + sine)).sqrt())
   axis = mirror.facing * 1.0.copysign(mirror.curvature)
   Solid {
     shape: :cap(Cap { center: mirror.center, axis, curvature, radius, depth }),

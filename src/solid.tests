@@ -45,13 +45,13 @@ test "a hemisphere keeps its whole depth, however its curvature is rounded" {
 }
 
 // The model starts from the answer. It steps straight out from a point of the surface.
-test "a curved mirror is measured from its face, its rim or its rim's plane" (seed: u64) {
+fn expect_steps_measured(seed: u64) {
   var rng = random.new(seed)
   for sign in [1.0, -1.0] {
     radius = between(edit rng, 1.0, 500.0)
-    opening = between(edit rng, 0.01, 90.0).to_radians()
+    diameter = 2.0 * radius * between(edit rng, 0.01, 90.0).to_radians().sin()
+    opening = (1.0 / radius * diameter / 2.0).asin()  // That of the mirror as it's rounded.
     (center, facing) = (any_direction(edit rng) * 300.0, any_direction(edit rng))
-    diameter = 2.0 * radius * opening.sin()
     solid = Solid.of_mirror(Mirror { center, facing, diameter, curvature: sign / radius })
 
     inward = facing * sign
@@ -73,4 +73,12 @@ test "a curved mirror is measured from its face, its rim or its rim's plane" (se
 
     expect solid.distance_to(face.mix(lid, between(edit rng, 0.01, 0.99))) <= 1e-12
   }
+}
+
+test "a curved mirror is measured from its face, its rim or its rim's plane" (seed: u64) {
+  expect_steps_measured(seed)
+}
+
+test "a mirror that's 0.002° short of a hemisphere is measured as closely" {
+  expect_steps_measured(14652205672632091679)
 }
