@@ -1,8 +1,7 @@
 # Notes
 
 ## Open questions about the spec
-- **Is a spill of under 0.0005 mm a spill?** A rim is clipped if its margin prints as below 0.000, but a beam that spills over a rim must never be `clear`. We take the printed margin to define a spill, so -0.0004 mm prints as 0.000 and passes. Otherwise rounding would decide a beam that exactly fills its mirror.
-- **Is a mirror that's listed again with other angles for the same tilt a double pass?** We take "the same numbers" at its word, which is the safe side. So an azimuth of 180 and then -180 makes two mirrors, and each blocks the other's legs. Leaving out a diameter is the same as giving 25.4.
+- **Should a rim's margin count the hole's rim too?** The ticket for holes leaves the margin alone, but a beam that's partly lost down the hole of the mirror that reflects it would then be `clear`, against rule 7. So just where the beam spills into the hole, that rim is `clipped`, with the worse of the two margins. Otherwise the margin is still the outer rim's, even if the hole is nearer, so it gives no warning of a near spill.
 
 ## Rules that must always hold
 1. The image is reported mirrored exactly when the number of reflections is odd.
@@ -11,24 +10,29 @@
 4. The rotation that I read is above -180 and at most 180 degrees.
 5. The rotation and the line foci are the ones that real rays beside the central one would show, apart from the turning over at a focus. After a curved mirror at an angle, the rotation is only the carried frame's.
 6. A trace that stopped early never gives me a rotation or an astigmatism as if it had finished.
-7. I'm never told `clear` when the beam, as README.md describes it, touches a thing anywhere along a leg or spills over a rim.
+7. I'm never told `clear` when the beam, as README.md describes it, touches a thing anywhere along a leg or spills over a rim, a hole's included.
 8. The clearance check never stops the trace, or changes a hit, the image or a focus.
 9. A trace that stopped early never gets a verdict on clearance.
+10. No hit is ever reported inside a hole.
 
 ## Other rules
 - Mirrors are round. Mirrors, obstacles, legs and rims count from 1, in the report, the drawing and error messages.
 - A viewer who looks within 1° of the entering up, or of its opposite, gets there by tipping their head back or forward from the entering beam.
 - Only the next mirror in the list can be hit. Another one that's in the way never stops the trace, and only the clearance check reports it.
 - A mirror is missed if the ray passes outside its rim, strikes its back first, or meets it edge on (within 1e-9 radians). It's also missed if it's less than 1e-6 mm ahead, so a beam can't start on its first mirror. The rim itself counts as a hit.
-- To allow for rounding, the rim reaches further by 1e-14 of the size of the leg's coordinates, and a ray that cuts a curved mirror no deeper than that is edge on.
+- A ray that would first meet its mirror inside the hole, from either side, misses it, even if it would go on to strike the far wall of a bowl. The hole's rim counts as a hit.
+- To allow for rounding, the rim reaches further by 1e-14 of the size of the leg's coordinates, and a ray that cuts a curved mirror no deeper than that is edge on. A hole's rim reaches inward as far, but never by more than a thousandth of its radius, so even the smallest hole stays open.
 - How far a ray passes outside a rim is measured in the rim's plane, from where the ray's line crosses it. For a steeply tilted mirror, that's much more than the ray's nearest approach.
 - Coordinates and radii of curvature are within ±1e9 mm, and a mirror's diameter is from 0.001 to 1e9 mm, so that rounding and overflow stay out of the report. A radius of curvature is at least half the diameter in size.
 - An unknown field is refused, so that a misspelled one can't make a mirror flat. A `null` for one of the clearance check's fields is refused too, so that it can't turn the check off.
+- The printed margin defines a spill, so -0.0004 mm prints as 0.000 and passes.
+- A double pass needs the very same numbers, the hole's included. So an azimuth of 180 and then -180 makes two mirrors, and each blocks the other's legs. Leaving out a field is the same as giving its default.
 - The entering frame is squared up before it's traced: `direction` is kept, and then `up` as nearly as it can be. `right` may be on either side. Mirrored is relative to the frame that entered.
 - A focus more than 1e9 mm away is at infinity. Two foci count as one if they're under 0.0005 mm or 1e-9 D apart, and that one is at infinity only if both are.
 - Astigmatism in millimeters is left out if a line focus is at infinity, and in diopters if one is on the last mirror. If both happen, it's "unbounded".
 - A line focus's angle is above -90° and at most 90°.
 - The three views share one scale. In a crowd, a mirror's label is left out if it has no room, but never that of the missed mirror. Obstacles' labels take the room that's left.
+- A hole is outlined in all three views, even edge on or behind another mirror. One that's too small to see is a dot.
 - The drawing shows the beam's width as the check measures it, by its longest axis, in every view. It shows none from a leg that's too wide onward, and marks that leg as it does a blocked one.
 - After a miss, the drawing shows the obstacles and the beam's width, but marks nothing as blocked or clipped. The lost ray goes as far as the missed mirror, whatever `exit_length` is.
 - `--svg` refuses a file that holds just what was read as the layout, whether that came by name or on standard input. If the drawing can't be saved, no report is printed.
