@@ -14,6 +14,7 @@ pub data Mirror {
   facing: Direction,  // The normal at the center, on the side that reflects.
   diameter: F64,
   curvature: F64,  // One over the radius of curvature. It's positive for a concave mirror.
+  hole_diameter: F64 = 0.0,  // It's drilled along the axis. At 0 there's no hole.
 
   // The azimuth and elevation as the layout gave them. Two mirrors are equal, and so make a double
   // pass, only if they were listed with the same numbers.
@@ -24,6 +25,7 @@ pub data Contact { point: Vector, normal: Direction, distance: F64 }
 
 pub type Miss =
   | outside_rim(F64)  // The ray's line crosses the plane of the rim this far outside it.
+  | through_hole
   | back
   | never_reached
 
@@ -42,7 +44,13 @@ pub fn Mirror.sag(self, from_axis: F64) -> F64 {
 
 pub fn Mirror.rim_center(self) -> Vector { @center + @facing * @sag(@diameter / 2.0) }
 
-// Returns where a ray first touches the mirror, if that's on the side that reflects.
+// Returns a point's distance from the axis.
+pub fn Mirror.off_center(self, point: Vector) -> F64 {
+  frame.across(point - @center, @facing).length()
+}
+
+// Returns where a ray first touches the mirror, if that's on the side that reflects, and isn't in
+// the hole.
 pub fn Mirror.meet(self, origin: Vector, forward: Direction) -> Contact? {
   claim if result is some(contact) {
     contact.normal.dot(forward) < 0.0 and contact.distance >= 1e-6
@@ -54,7 +62,14 @@ pub fn Mirror.meet(self, origin: Vector, forward: Direction) -> Contact? {
   }
 
   contact = try @first_contact(origin, forward)
+  if @is_in_hole(contact.point, origin) { return none }
   if contact.normal.dot(forward) < 0.0 { contact } else { none }
+}
+
+// The hole's rim gets the same slack as the outer one, but never enough to close a tiny hole.
+fn Mirror.is_in_hole(self, point: Vector, origin: Vector) -> Bool {
+  across = 2.0 * @off_center(point)
+  across < @hole_diameter - 2.0 * @slack(origin) or across < 0.999 * @hole_diameter
 }
 
 // These limits are wider than any leg of a layout, whose centers and diameters are within 1e9 mm.
@@ -66,7 +81,9 @@ spec fn is_in_reach(origin: Vector, center: Vector, distance: F64) -> Bool {
 
 // Explains a ray for which `meet` found nothing.
 pub fn Mirror.why_missed(self, origin: Vector, forward: Direction) -> Miss {
-  if @first_contact(origin, forward) is not none { return :back }
+  if @first_contact(origin, forward) is some(contact) {
+    return if @is_in_hole(contact.point, origin) { :through_hole } else { :back }
+  }
 
   slope = forward.dot(@facing)
   if slope.abs() < least_cosine { return :never_reached }
@@ -78,7 +95,7 @@ pub fn Mirror.why_missed(self, origin: Vector, forward: Direction) -> Miss {
   if is_ahead and excess > @slack(origin) { :outside_rim(excess) } else { :never_reached }
 }
 
-// Returns where a ray first touches either side of the mirror.
+// Returns where a ray first touches either side of the mirror, as if it had no hole.
 //
 // Measured from the center, the surface is the points p with curvature * p·p = 2 * p·facing. Unlike
 // a sphere's usual equation, that stays accurate as the mirror flattens.

@@ -63,6 +63,31 @@ test "a bowl's near wall hides its far one" {
   expect dish(-0.1).miss(vec3(-50.0, 0.0, -1.0), toward(1.0, 0.0, 0.0)) is none
 }
 
+fn drilled(curvature: F64, hole_diameter: F64) -> Mirror {
+  Mirror { ..dish(curvature, 20.0), hole_diameter }
+}
+
+test "a ray passes through the hole from either side, and meets the hole's rim" {
+  mirror = drilled(each(0.0, 0.1, -0.1), 4.0)
+  (z, on_rim) = each((50.0, none), (-50.0, some(Miss.back)))
+  forward = toward(0.0, 0.0, -z)
+  expect mirror.miss(vec3(each(0.0, 1.999999999), 0.0, z), forward) == :through_hole
+  expect mirror.miss(vec3(2.0, 0.0, z), forward) == on_rim
+}
+
+test "even the smallest hole is open, far from the origin too" {
+  center = vec3(each(0.0, 1e9), 0.0, 0.0)
+  mirror = Mirror { ..drilled(0.0, each(5e-324, 1e-12, 1e-5)), center }
+  expect mirror.miss(center + vec3(0.0, 0.0, 50.0), down()) == :through_hole
+}
+
+test "only where a ray first meets a bowl decides whether it passes through the hole" {
+  // This line crosses the sphere at its center, and 6 mm from its axis.
+  outward = toward(3.0, 0.0, 1.0)
+  expect drilled(0.1, 4.0).miss(outward * -50.0, outward) == :through_hole
+  expect drilled(0.1, 4.0).miss(outward * 50.0, toward(-3.0, 0.0, -1.0)) == :back
+}
+
 test "a mirror isn't reached if it's behind the ray, under its start or edge on" {
   expect dish(each(0.0, 0.1, -0.1)).miss(vec3(0.0, 0.0, each(-50.0, 0.0)), down()) == :never_reached
   expect dish(0.0).miss(vec3(-50.0, 0.0, each(0.0, 1.0)), toward(1.0, 0.0, 0.0)) == :never_reached
@@ -114,7 +139,7 @@ fn plain_outcome(mirror: Mirror, origin: Vector, forward: Vector) -> Outcome {
   if mirror.curvature == 0.0 {
     point = crossing(origin, forward, mirror.center, mirror.facing)
     if (point - origin).dot(forward) > 0.0 and (point - mirror.center).length() <= half_width {
-      return touch(point, mirror.facing, forward)
+      return touch(mirror, point, mirror.facing, forward)
     }
 
     return :missed(passing(mirror, mirror.center, origin, forward))
@@ -129,7 +154,7 @@ fn plain_outcome(mirror: Mirror, origin: Vector, forward: Vector) -> Outcome {
     point = origin + forward * distance
     normal = (middle - point) / radius
     if distance > 0.0 and normal.dot(mirror.facing) >= rim_cosine {
-      return touch(point, normal, forward)
+      return touch(mirror, point, normal, forward)
     }
   }
 
@@ -150,18 +175,23 @@ fn crossing(origin: Vector, forward: Vector, on_plane: Vector, normal: Vector) -
   origin + forward * ((on_plane - origin).dot(normal) / forward.dot(normal))
 }
 
-fn touch(point: Vector, normal: Vector, forward: Vector) -> Outcome {
+fn touch(mirror: Mirror, point: Vector, normal: Vector, forward: Vector) -> Outcome {
+  if (point - mirror.center).cross(mirror.facing).length() < mirror.hole_diameter / 2.0 {
+    return :missed(:through_hole)
+  }
+
   if normal.dot(forward) < 0.0 { :hit(point, normal) } else { :missed(:back) }
 }
 
 test "rays from all around, and from inside a bowl, end as a plain model says" (seed: u64) {
   var rng = random.new(seed)
-  for _ in 0..100 {
+  for round in 0..200 {
     // From flat to a whole hemisphere, either way. The model loses precision on a shallower sphere.
     sign = if rng.below(2) == 0 { 1.0 } else { -1.0 }
     curvature = if rng.below(4) == 0 { 0.0 } else { between(edit rng, 0.001, 0.1) * sign }
     center = any_direction(edit rng) * 500.0
-    mirror = Mirror { center, facing: any_direction(edit rng), diameter: 20.0, curvature }
+    hole_diameter = if round < 100 { 0.0 } else { between(edit rng, 0.0, 20.0) }
+    mirror = Mirror { ..drilled(curvature, hole_diameter), center, facing: any_direction(edit rng) }
     origin = center + any_direction(edit rng) * between(edit rng, 1.0, 30.0)
     aim = center + any_direction(edit rng) * between(edit rng, 0.0, 15.0) - origin
     forward = toward(aim.x, aim.y, aim.z)
@@ -240,6 +270,22 @@ test "wherever a mirror is, its rim is hit, and a millionth of a millimeter more
 
     outward = frame.across(rim.point - mirror.center, mirror.facing) / 10.0
     expect mirror.miss(origin + outward * 1e-6, forward) is not none
+  }
+}
+
+test "wherever a hole is, its rim is hit, and a millionth of a millimeter less isn't" (seed: u64) {
+  var rng = random.new(seed)
+  for curvature in [0.0, 0.1, -0.1, between(edit rng, -0.1, 0.1)] {
+    share = between(edit rng, 0.001, 0.99)
+    mirror = Mirror { ..anywhere(edit rng, curvature), hole_diameter: 20.0 * share }
+    rim = any_spot(edit rng, mirror, share)
+    aim = any_direction(edit rng) * 0.5 - rim.normal - mirror.facing
+    forward = toward(aim.x, aim.y, aim.z)
+    origin = rim.point - forward * between(edit rng, 1.0, 1000.0)
+    expect mirror.meet(origin, forward) is some(contact) and is_near(contact.point, rim.point, 1e-7)
+
+    outward = frame.across(rim.point - mirror.center, mirror.facing) / (10.0 * share)
+    expect mirror.miss(origin - outward * 1e-6, forward) == :through_hole
   }
 }
 

@@ -30,7 +30,7 @@ pub fn text(traced: Trace, checked: Clearance? = none) -> Text {
 
 fn hit_line(index: Int, hit: Hit) -> Text {
   incidence = space.angle_between(hit.contact.normal, hit.leaving.frame.forward).to_degrees()
-  off_center = frame.across(hit.contact.point - hit.mirror.center, hit.mirror.facing).length()
+  off_center = hit.mirror.off_center(hit.contact.point)
   "Mirror {index}: hit at {triple(hit.contact.point, 3)}, {fixed(off_center, 3)} mm off center, "
     + "incidence {fixed(incidence, 3)}°"
 }
@@ -45,6 +45,7 @@ fn stop_text(stop: Stop) -> Text { "mirror {stop.index}: {miss_text(stop.reason)
 pub fn miss_text(reason: Miss) -> Text {
   match reason {
     :outside_rim(excess) => "the ray passes {fixed(excess, 3)} mm outside its rim"
+    :through_hole => "the ray passes through its hole"
     :back => "the ray strikes its back"
     :never_reached => "it's behind the ray, or edge on to it"
   }
