@@ -2,6 +2,10 @@
 //
 // The distance and the width are both convex along the leg, but their difference can dip more than
 // once. So the search halves the leg, and drops a part only when it can't hold a smaller gap.
+//
+// The distance to a drilled mirror is convex only outside its bore. But it never falls faster than
+// the distance from the axis grows, and the sum of the two is convex everywhere. So for a part that
+// may enter the bore, the search takes the distance from the axis as added to both terms.
 import ./leg { Leg }
 import ./solid { Solid }
 
@@ -13,11 +17,13 @@ pub fn least(leg: Leg, solid: Solid, ceiling: F64 = F64.infinity()) -> F64 {
   least_between(leg, solid, from, to, min(from.gap, to.gap), ceiling)
 }
 
-data Sample { along: F64, distance: F64, gap: F64 }
+data Sample { along: F64, distance: F64, outside_bore: F64, gap: F64 }
 
 fn sample(leg: Leg, solid: Solid, along: F64) -> Sample {
-  distance = solid.distance_to(leg.point_at(along))
-  Sample { along, distance, gap: distance - leg.width_at(along) / 2.0 }
+  point = leg.point_at(along)
+  distance = solid.distance_to(point)
+  gap = distance - leg.width_at(along) / 2.0
+  Sample { along, distance, outside_bore: solid.outside_bore(point), gap }
 }
 
 // `known` is the least gap so far, which includes those at `from` and `to`.
@@ -34,7 +40,7 @@ fn least_between(
 
   // Over one half, the distance is above the other half's chord, extended, and the width is below
   // its own chord. So the gap is at least the middle's, or else the end's less this bend.
-  bend = from.distance + to.distance - 2.0 * middle.distance
+  bend = from.distance + to.distance - 2.0 * middle.distance + bore_bend(from, middle, to)
   if bend <= tolerance(leg, solid, to.along) { return found }
 
   if from.gap - bend < min(found, ceiling) {
@@ -46,6 +52,13 @@ fn least_between(
   }
 
   found
+}
+
+// Returns the bend in the distance from a hole's axis, or 0 if this part stays out of the bore.
+fn bore_bend(from: Sample, middle: Sample, to: Sample) -> F64 {
+  bend = from.outside_bore + to.outside_bore - 2.0 * middle.outside_bore
+  may_enter = middle.outside_bore < 0.0 or min(from.outside_bore, to.outside_bore) < bend
+  if may_enter { bend } else { 0.0 }
 }
 
 // This has to be above the rounding in a distance, or a leg that runs beside a solid would be split

@@ -1,7 +1,8 @@
 import random { Rng }
+import vectors { vec3 }
 import extra/space
-import ./frame { Frame, Vector }
-import ./helpers { any_direction, any_folds, between, box, fold, rod, trace_of }
+import ./frame { Direction, Frame, Vector }
+import ./helpers { any_direction, any_folds, between, box, fold, rod, toward, trace_of }
 import ./mirror { Mirror }
 import ./path { Beam }
 import ./solid { Rod }
@@ -85,11 +86,69 @@ test "no point of any leg has a smaller gap, and some point has that one" (seed:
   legs = leg.follow(trace_of(any_folds(edit rng)), between(edit rng, 0.0, 60.0), 400.0)
   last = legs.last() else panic("the first leg isn't too wide")
   thing = any_solid(edit rng, last.point_at(between(edit rng, 0.0, 400.0)))
-  expected = walked(last, thing, 0.0, 400.0)
+  expect_walk_agrees(edit rng, last, thing)
+}
+
+fn expect_walk_agrees(edit rng: Rng, last: Leg, thing: Solid) {
+  expected = walked(last, thing, 0.0, last.length)
   expect least(last, thing).is_near(expected, 1e-8)
 
   // A ceiling hides only the gaps that are above it.
   slack = 10.0.pow(between(edit rng, -6.0, 2.0))
   expect least(last, thing, expected + slack).is_near(expected, 1e-8)
   expect least(last, thing, expected - slack) >= expected - 1e-8
+}
+
+fn drilled(
+  center: Vector,
+  facing: Direction,
+  diameter: F64,
+  hole_diameter: F64,
+  curvature: F64 = 0.0,
+) -> Solid {
+  Solid.of_mirror(Mirror { center, facing, diameter, curvature, hole_diameter })
+}
+
+test "a leg through a hole gets its gap to the hole's wall" {
+  (y, expected) = each((0.0, 8.0), (3.0, 5.0), (9.0, -1.0), (15.0, -2.0))
+  ring = drilled(vec3(37.0, y, 0.0), toward(1.0, 0.0, 0.0), 60.0, 20.0, each(0.0, 0.03, -0.03))
+  expect least(straight(4.0, 100.0), ring).is_near(expected, 1e-8)
+}
+
+test "a leg that crosses over a hole isn't taken to be clear of the face around it" {
+  // Its two ends and its middle are each 10 mm from the ring, so those alone show no bend.
+  ring = drilled(vec3(40.0, 0.0, 0.0), toward(0.0, 0.0, 1.0), 60.0, 20.0)
+  expect least(straight(4.0, 80.0), ring) == -2.0
+}
+
+test "a leg along a long bore, or across a wide ring, is measured, and soon" (seed: u64) {
+  var rng = random.new(seed)
+  carried = Frame.upright(any_direction(edit rng), any_direction(edit rng), true) else return
+  start = Beam { position: carried.forward * -1e9 + any_direction(edit rng) * 1e8, frame: carried }
+  long = leg.follow(path.follow(start, []), 0.002, 1e9)[0]
+  middle = long.point_at(5e8)
+  aside = carried.right * between(edit rng, 0.0, 4e8)
+  for beside in [
+    drilled(middle, carried.forward, 1e9, 0.006, 2e-9),
+    drilled(middle + carried.up * (1e8 - 0.003), carried.forward, 1e9, 2e8, 2e-9),
+    drilled(middle + aside + carried.up * 0.003, carried.up, 1e9, 4e8),
+  ] {
+    expect least(long, beside).is_near(0.002, 1e-5)
+  }
+}
+
+test "through a hole or past it, no point of a leg has a smaller gap" (seed: u64) {
+  var rng = random.new(seed)
+  length = 10.0.pow(between(edit rng, 1.0, 2.6))
+  legs = leg.follow(trace_of(any_folds(edit rng)), between(edit rng, 0.0, 20.0), length)
+  last = legs.last() else panic("the first leg isn't too wide")
+  for _ in 0..3 {
+    diameter = between(edit rng, 10.0, 100.0)
+    hole_diameter = diameter * rng.float()
+    curvature = F64(rng.below(3) - 1) * between(edit rng, 0.0, 2.0 / diameter)
+    center =
+      last.point_at(rng.float() * length) + any_direction(edit rng) * (rng.float() * hole_diameter)
+    thing = drilled(center, any_direction(edit rng), diameter, hole_diameter, curvature)
+    expect_walk_agrees(edit rng, last, thing)
+  }
 }

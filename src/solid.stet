@@ -1,4 +1,5 @@
-// The things that a beam has to clear, and how far a point is from each. They're all convex.
+// The things that a beam has to clear, and how far a point is from each. They're all convex, apart
+// from a mirror with a hole.
 import vectors { vec2 }
 import extra/space
 import extra/space/shapes
@@ -10,13 +11,15 @@ pub type Obstacle = box(space.Bounds<F64>) | rod(Rod)
 // Everything within half the diameter of a segment, so its ends are round.
 pub data Rod { from: Vector, to: Vector, diameter: F64 }
 
-// A mirror's face, filled in to its rim's plane. It's a disk if the mirror is flat.
+// A mirror's face, filled in to its rim's plane, less its hole. It's a disk if the mirror is flat.
 data Cap {
   center: Vector,
   axis: Vector,    // From the center toward the rim's plane.
   curvature: F64,  // Never negative.
   radius: F64,
   depth: F64,
+  hole_radius: F64,
+  hole_depth: F64,  // The hole's wall runs from this height up to `depth`.
 }
 
 type Shape = obstacle(Obstacle) | cap(Cap)
@@ -34,18 +37,26 @@ pub fn Solid.of_obstacle(obstacle: Obstacle) -> Solid {
 }
 
 pub fn Solid.of_mirror(mirror: Mirror) -> Solid {
-  radius = mirror.diameter / 2.0
+  (radius, hole_radius) = (mirror.diameter / 2.0, mirror.hole_diameter / 2.0)
   curvature = mirror.curvature.abs()
-
-  // This is the sag at the rim, with more care near a hemisphere. There, one rounding of the sine
-  // would take 1e-8 of the radius off it.
-  sine = if curvature * radius >= 1.0 - F64.epsilon() { 1.0 } else { curvature * radius }
-  depth = sine * radius / (1.0 + ((1.0 - sine) * (1.0 + sine)).sqrt())
-  axis = mirror.facing * 1.0.copysign(mirror.curvature)
-  Solid {
-    shape: :cap(Cap { center: mirror.center, axis, curvature, radius, depth }),
-    extent: mirror.center.max_abs_component() + radius,
+  cap = Cap {
+    center: mirror.center,
+    axis: mirror.facing * 1.0.copysign(mirror.curvature),
+    curvature,
+    radius,
+    depth: depth_at(radius, curvature),
+    hole_radius,
+    hole_depth: depth_at(hole_radius, curvature),
   }
+
+  Solid { shape: :cap(cap), extent: mirror.center.max_abs_component() + radius }
+}
+
+// This is the sag, with more care near a hemisphere. There, one rounding of the sine would take
+// 1e-8 of the radius off it.
+fn depth_at(radius: F64, curvature: F64) -> F64 {
+  sine = if curvature * radius >= 1.0 - F64.epsilon() { 1.0 } else { curvature * radius }
+  sine * radius / (1.0 + ((1.0 - sine) * (1.0 + sine)).sqrt())
 }
 
 pub fn Obstacle.bounds(self) -> space.Bounds<F64> {
@@ -64,6 +75,16 @@ pub fn Solid.distance_to(self, point: Vector) -> F64 {
   }
 }
 
+// Returns how far a point is outside the hole's bore, taken as endless, so it's negative in line
+// with the hole. It's 0 everywhere if there's no hole.
+pub fn Solid.outside_bore(self, point: Vector) -> F64 {
+  if @shape is :cap(cap) and cap.hole_radius > 0.0 {
+    frame.across(point - cap.center, cap.axis).length() - cap.hole_radius
+  } else {
+    0.0
+  }
+}
+
 fn Rod.distance_to(self, point: Vector) -> F64 {
   on_axis = shapes.closest_point_on_segment(point, @from, @to)
   max((point - on_axis).length() - @diameter / 2.0, 0.0)
@@ -73,13 +94,21 @@ fn Cap.distance_to(self, point: Vector) -> F64 {
   offset = point - @center
   height = offset.dot(@axis)
   from_axis = frame.across(offset, @axis).length()
+
+  // This is the point from the sphere's center, in radii. In line with the hole, or inside the cone
+  // from there through the hole's rim, the hole's wall is nearest.
+  scaled = vec2(@curvature * from_axis, 1.0 - @curvature * height)
+  is_in_cone = from_axis * (1.0 - @curvature * @hole_depth) < scaled.y * @hole_radius
+  if from_axis < @hole_radius or is_in_cone {
+    past_wall = height - min(max(height, @hole_depth), @depth)
+    return vec2(from_axis - @hole_radius, past_wall).length()
+  }
+
   if height >= @depth {
     return vec2(max(from_axis - @radius, 0.0), height - @depth).length()
   }
 
-  // This is the point from the sphere's center, in radii. Outside the cone from there through the
-  // rim, the rim is nearest.
-  scaled = vec2(@curvature * from_axis, 1.0 - @curvature * height)
+  // Outside the cone through the outer rim, that rim is nearest.
   if from_axis * (1.0 - @curvature * @depth) > scaled.y * @radius {
     return vec2(from_axis - @radius, height - @depth).length()
   }

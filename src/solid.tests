@@ -26,9 +26,15 @@ test "a box or a rod may shrink to a point" {
 }
 
 // Stands at the origin, and faces up.
-fn dish(curvature: F64, diameter: F64) -> Solid {
+fn dish(curvature: F64, diameter: F64, hole_diameter: F64 = 0.0) -> Solid {
   center = vec3(0.0, 0.0, 0.0)
-  Solid.of_mirror(Mirror { center, facing: toward(0.0, 0.0, 1.0), diameter, curvature })
+  Solid.of_mirror(Mirror {
+    center,
+    facing: toward(0.0, 0.0, 1.0),
+    diameter,
+    curvature,
+    hole_diameter,
+  })
 }
 
 test "a flat mirror is a disk, from either side" {
@@ -81,4 +87,47 @@ test "a curved mirror is measured from its face, its rim or its rim's plane" (se
 
 test "a mirror that's 0.002° short of a hemisphere is measured as closely" {
   expect_steps_measured(14652205672632091679)
+}
+
+test "a flat mirror with a hole is a ring" {
+  (from_axis, height, distance) = each((0.0, 0.0, 3.0), (0.0, 4.0, 5.0), (4.0, -2.0, 2.0))
+  expect dish(0.0, 12.0, 6.0).distance_to(vec3(from_axis, 0.0, height)) == distance
+}
+
+test "a hole goes through a curved mirror's filling" {
+  // The hole's wall is 3 mm from the axis, and runs from a height of 1 mm to 2 mm.
+  sign = each(1.0, -1.0)
+  (from_axis, height, distance) =
+    each((0.0, -3.0, 5.0), (1.0, 1.5, 2.0), (0.0, 6.0, 5.0), (3.5, 1.9, 0.0), (3.0, -1.0, 2.0))
+  expect dish(sign / 5.0, 8.0, 6.0)
+    .distance_to(vec3(from_axis, 0.0, height * sign))
+    .is_near(distance, 1e-12)
+}
+
+// The model cuts what's left into 2,000 upright lines, in the plane of the axis and the point.
+test "a drilled mirror is as near as the nearest part that's left" (seed: u64) {
+  var rng = random.new(seed)
+  radius = between(edit rng, 10.0, 30.0)
+  sign = F64(rng.below(3) - 1)
+  hole_radius = between(edit rng, 0.0, 10.0)
+  solid = dish(sign / radius, 20.0, 2.0 * hole_radius)
+  rim_angle = (10.0 / radius).asin()
+  hole_angle = (hole_radius / radius).asin()
+  top = sign * radius * (1.0 - rim_angle.cos())
+  lines = List.filled_by(2001, step => {
+    angle = hole_angle + (rim_angle - hole_angle) * F64(step) / 2000.0
+    (radius * angle.sin(), sign * radius * (1.0 - angle.cos()))
+  })
+
+  for _ in 0..20 {
+    point = any_direction(edit rng) * between(edit rng, 0.0, 25.0)
+    nearest = lines
+        .map(((from_axis, foot)) => {
+          z = point.z.clamp(min(foot, top), max(foot, top))
+          (point.xy().length() - from_axis).hypot(point.z - z)
+        })
+        .min()
+      else panic("there are lines")
+    expect -1e-9 <= nearest - solid.distance_to(point) <= 0.005
+  }
 }
