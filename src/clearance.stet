@@ -3,7 +3,7 @@ import ./footprint
 import ./gap
 import ./leg { Leg }
 import ./mirror { Mirror }
-import ./path { Trace }
+import ./path { Hit, Trace }
 import ./solid { Obstacle, Solid }
 
 // What a layout adds to turn the check on.
@@ -63,12 +63,19 @@ pub fn check(traced: Trace, setup: Setup) -> Clearance? {
     legs.push(
       nearest_to(run, things, thing => thing is :mirror(index) and ends.has(mirrors[index - 1]))
     )
-    if traced.hits.get(at) is some(hit) {
-      rims.push(Rim { width: run.width_at(run.length), margin: footprint.margin(run, hit) })
-    }
+    if traced.hits.get(at) is some(hit) { rims.push(rim_at(run, hit)) }
   }
 
   Clearance { legs, rims, is_too_wide: followed.size <= mirrors.size }
+}
+
+// The margin is the outer rim's, unless the beam spills further into the hole.
+fn rim_at(arriving: Leg, hit: Hit) -> Rim {
+  outer = Rim { width: arriving.width_at(arriving.length), margin: footprint.margin(arriving, hit) }
+  if hit.mirror.hole_diameter == 0.0 { return outer }
+
+  inner = Rim { ..outer, margin: footprint.hole_margin(arriving, hit) }
+  if not inner.is_clipped() or outer.margin <= inner.margin { outer } else { inner }
 }
 
 // They're in the order that settles a tie.

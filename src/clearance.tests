@@ -1,10 +1,13 @@
 import random
+import vectors { vec3 }
 import extra/space
 import ./helpers {
-  any_direction, any_folds, between, box, entering, fold, mirrors_for, rod, setup_with, trace_of,
+  any_direction, any_folds, between, box, entering, fold, mirrors_for, real_ray, rod, setup_with,
+  trace_of,
 }
 import ./report
 import ./solid { Rod }
+import ./frame
 
 fn checked(traced: Trace, setup: Setup) -> Clearance {
   check(traced, setup) else panic("the beam gets through")
@@ -65,6 +68,36 @@ test "a mirror that's passed twice doesn't block its own legs" {
 
   other = Mirror { ..first, diameter: 25.0 }
   expect not checked(path.follow(entering(), [first, back, other]), setup_with(2.0)).is_clear()
+}
+
+test "a hole changes a rim's margin only if the beam spills into it, and it's the worse spill" {
+  // The beam lands 6 mm from the axis, and 6.7 mm from the outer rim.
+  square = Mirror { ..mirrors_for([fold(-1.0, 0.0, 0.0)])[0], center: vec3(100.0, 6.0, 0.0) }
+  (width, hole_diameter, margin, is_clear) = each(
+    (0.0, 12.0, 6.7, true),
+    (4.0, 7.0, 4.7, true),
+    (4.0, 8.0008, 4.7, true),
+    (4.0, 8.0012, -0.0006, false),
+    (13.0, 1.0, -0.5, false),
+    (16.0, 1.0, -1.3, false),
+    (16.0, 4.0, -2.0, false),
+  )
+  found = checked(path.follow(entering(), [Mirror { ..square, hole_diameter }]), setup_with(width))
+  expect found.rims[0].margin.is_near(margin, 1e-9) and found.is_clear() == is_clear
+}
+
+test "a beam is never clear if a real ray in it falls through the hole" (seed: u64) {
+  var rng = random.new(seed)
+  facing = frame.direction_of(any_direction(edit rng) * 0.9 - vec3(1.0, 0.0, 0.0)) else return
+  center = vec3(100.0, 0.0, 0.0) + any_direction(edit rng) * between(edit rng, 0.0, 12.0)
+  hole_diameter = between(edit rng, 1.0, 10.0)
+  drilled = Mirror { center, facing, diameter: 200.0, curvature: 0.0, hole_diameter }
+  found = check(path.follow(entering(), [drilled]), setup_with(10.0)) else return
+  for _ in 0..300 {
+    start = space.direction(between(edit rng, 0.0, 7.0)) * (4.999 * rng.float().sqrt())
+    landed = real_ray(vec3(0.0, start.x, start.y), [drilled]).at
+    expect (landed - center).length() >= hole_diameter / 2.0 or not found.is_clear()
+  }
 }
 
 test "a mount just behind a mirror blocks a beam that never reaches it" {

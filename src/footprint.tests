@@ -43,6 +43,40 @@ test "no point around an ellipse is beyond its reach, and one is at it" (parts: 
   expect -1e-9 <= reach(middle, a, b) - sampled <= 2e-4
 }
 
+test "no point of an ellipse is nearer than its approach, and one is that near" (parts: [i8; 6]) {
+  [middle, a, b] =
+    [0, 2, 4].map(at => vec3(F64(parts[at]), F64(parts[at + 1]), 0.0)) else panic("there are three")
+
+  // The model finds the widest gap between the axis and a line that has the ellipse behind it.
+  widest = List
+      .filled_by(36_000, step => space.direction_from_degrees(F64(step) / 100.0))
+      .map(way => way.dot(middle.xy()) - way.dot(a.xy()).hypot(way.dot(b.xy())))
+      .max()
+    else panic("there are samples")
+  expect -1e-9 <= approach(middle, a, b) - max(widest, 0.0) <= 0.04
+}
+
+test "a footprint that's only a line covers no more than that line" (seed: u64) {
+  var rng = random.new(seed)
+  along = any_direction(edit rng)
+  aside = along.cross(any_direction(edit rng)).normalize_or_zero()
+  (a, b) = (along * 3.0, along * -4.0)
+  expect approach(along * 7.0, a, b).is_near(2.0, 1e-9)
+  expect approach(along * 2.0, a, b).is_near(0.0, 1e-9)
+  expect approach(along * 2.0 + aside * 1.5, a, b).is_near(1.5, 1e-9)
+}
+
+test "at 45°, the footprint nears the hole by its long axis or its short one, or covers it" {
+  tilted = Mirror { ..mirrors_for([fold(0.0, 0.0, 1.0)])[0], hole_diameter: 2.0 }
+  (center, nearest) = each(
+    (vec3(106.0, 0.0, 6.0), 72.0.sqrt() - 50.0.sqrt()),
+    (vec3(100.0, 9.0, 0.0), 4.0),
+    (vec3(100.0, 3.0, 0.0), 0.0),
+  )
+  traced = path.follow(entering(), [Mirror { ..tilted, center }])
+  expect hole_margin(leg.follow(traced, 10.0, 0.0)[0], traced.hits[0]).is_near(nearest - 1.0, 1e-12)
+}
+
 test "off center on a curved mirror, the margin is that of the beam's outermost ray" (seed: u64) {
   var rng = random.new(seed)
   var mirrors = mirrors_for(any_folds(edit rng) + [fold(-1.0, 0.2, 0.3)])
