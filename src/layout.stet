@@ -49,6 +49,7 @@ data MirrorEntry {
   elevation: F64,
   diameter: Diameter = 25.4,
   radius_of_curvature: Radius?,
+  hole_diameter: F64 = 0.0,
 }
 
 // A box has the first two fields, and a rod has the rest.
@@ -114,12 +115,17 @@ fn mirror_of(entry: MirrorEntry, index: Int) -> Mirror {
     curvature = 1.0 / radius
   }
 
+  if not (0.0 <= entry.hole_diameter < entry.diameter) {
+    fail invalid("mirror {index}: hole_diameter", "must be at least 0, and less than the diameter")
+  }
+
   facing = mirror.facing_from_tilt(entry.azimuth, entry.elevation)
   Mirror {
     center: vector_of(entry.position),
     facing,
     diameter: entry.diameter,
     curvature,
+    hole_diameter: entry.hole_diameter,
     listed_tilt: (entry.azimuth, entry.elevation),
   }
 }

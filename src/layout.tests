@@ -98,6 +98,19 @@ test "a diameter may be from 0.001 to 1e9, and no more" {
     == "mirror 1: diameter: must be from 0.001 to 1e9"
 }
 
+test "a hole may be from 0 to just under its mirror's diameter, and doesn't turn the check on" {
+  (size, read_as) = each(("0", 0.0), ("-0", 0.0), ("1e-300", 1e-300), ("49.999999", 49.999999))
+  given = parse(sample.replace("-200", `-200, "hole_diameter": ` + size))
+  expect given.mirrors.map(listed => listed.hole_diameter) == [0.0, read_as] and given.setup is none
+}
+
+test "any other hole is refused, and names its mirror" {
+  expect problem("-200", `-200, "hole_diameter": ` + each("-1e-300", "50", "1e300"))
+    == "mirror 2: hole_diameter: must be at least 0, and less than the diameter"
+  expect problem("180", `180, "hole_diameter": ` + each("25.4", "null", "1e999", `"3"`))
+    .starts_with("mirror 1: hole_diameter: ")
+}
+
 test "a mistake that's in no field names the mirror or the layout" {
   expect problem(`"mirrors": [`, `"mirrors": [3, `) == "mirror 1: must be an object"
   expect problem(sample, "[]") == "the layout: must be an object"
@@ -196,6 +209,8 @@ test "a mirror is listed again only if its numbers are the same" {
   (again, is_same) = each(
     (`"azimuth": 180.0, "elevation": -0, "diameter": 25.4`, true),
     (`"azimuth": -180, "elevation": 0`, false),
+    (`"azimuth": 180, "elevation": 0, "hole_diameter": 0`, true),
+    (`"azimuth": 180, "elevation": 0, "hole_diameter": 1`, false),
   )
   mirrors = parse(
     sample.replace(`"mirrors": [`, `"mirrors": [{"position": [1e2, 0, 0], ` + again + "},")
