@@ -72,7 +72,7 @@ pub fn check(traced: Trace, setup: Setup) -> Clearance? {
 // The margin is the outer rim's, unless the beam spills further into the hole.
 fn rim_at(arriving: Leg, hit: Hit) -> Rim {
   outer = Rim { width: arriving.width_at(arriving.length), margin: footprint.margin(arriving, hit) }
-  if hit.mirror.hole_diameter == 0.0 { return outer }
+  if not hit.mirror.has_hole() { return outer }
 
   inner = Rim { ..outer, margin: footprint.hole_margin(arriving, hit) }
   if not inner.is_clipped() or outer.margin <= inner.margin { outer } else { inner }

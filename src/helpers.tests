@@ -116,8 +116,10 @@ fn vector_of(parts: [F64; 3]) -> Vector { vec3(parts[0], parts[1], parts[2]) }
 pub fn shapes_in(drawing: Str, class: Str) -> List<List<Vec2<F64>>> {
   drawing.split_text("class='{class}' points='")
     .list()[1..]
-    .map(rest => rest.cut('\'').0.words().map(point_of))
+    .map(rest => points_of(rest.cut('\'').0))
 }
+
+pub fn points_of(pairs: Str) -> List<Vec2<F64>> { pairs.words().map(point_of) }
 
 fn point_of(pair: Str) -> Vec2<F64> {
   [x, y] = pair.split(',').filter_map(number => number.to_float()) else panic("it's a pair")

@@ -42,6 +42,8 @@ pub fn Mirror.sag(self, from_axis: F64) -> F64 {
   sine * from_axis / (1.0 + (1.0 - sine * sine).sqrt())
 }
 
+pub fn Mirror.has_hole(self) -> Bool { @hole_diameter > 0.0 }
+
 pub fn Mirror.rim_center(self) -> Vector { @center + @facing * @sag(@diameter / 2.0) }
 
 // Returns a point's distance from the axis.

@@ -30,7 +30,9 @@ pub fn draw(
     vec2(1.0, 0.0),
     summary.draw(traced, setup is not none, checked),
   )
-  styles: List<Html> = if setup is none { [] } else { [svg.overlay_style] }
+  var styles = List<Html>()
+  if setup is not none { styles.push(svg.overlay_style) }
+  if mirrors.any(drawn => drawn.has_hole()) { styles.push(svg.holes_style) }
   svg.document(corner_of(vec2(2.0, 2.0)), styles + panels + [summary_panel])
 }
 

@@ -9,6 +9,9 @@ const style: Html = embed "style.html"
 // Only a drawing with the clearance check needs this.
 pub const overlay_style: Html = embed "overlay.html"
 
+// Only a drawing with a drilled mirror needs this.
+pub const holes_style: Html = embed "holes.html"
+
 pub fn document(size: Point, shapes: [Html]) -> Text {
   width = pixels(size.x)
   height = pixels(size.y)
@@ -32,6 +35,14 @@ pub fn rectangle(class: Str, corner: Point, size: Point) -> Html {
 
 pub fn polygon(class: Str, points: [Point]) -> Html {
   "<polygon class='{class}' points='{points.map(pair).join(" ")}'/>\n"
+}
+
+// Draws a polygon with another cut out of it, if that has any points.
+pub fn pierced(class: Str, outline: [Point], hole: [Point]) -> Html {
+  if hole.is_empty() { return polygon(class, outline) }
+
+  loops = [outline, hole].map(points => "M{points.map(pair).join(" ")}Z").join(" ")
+  "<path class='{class}' fill-rule='evenodd' stroke-linejoin='round' d='{loops}'/>\n"
 }
 
 pub fn line(class: Str, points: [Point]) -> Html {

@@ -113,6 +113,7 @@ pub fn Scene.draw(self, view: View, checked: Clearance? = none) -> List<Html> {
   shapes.append(@width_shapes(view))
   shapes.append(@beam_shapes(view))
   shapes.append(@frame_arrows(view))
+  shapes.append(@mirrors.filter_map(drawn => @hole_shape(view, drawn)))
   shapes.append(@labels(view).map(label => label.draw()))
   shapes.append(axis_shapes(view))
   shapes.append(@scale_bar())
@@ -122,15 +123,21 @@ pub fn Scene.draw(self, view: View, checked: Clearance? = none) -> List<Html> {
 fn Scene.mirror_shapes(self, view: View, at: Int) -> Html {
   drawn = @mirrors[at]
   outline = rim(drawn).map(point => @place(view, point))
-  face = svg.polygon("face", outline)
-  curve = svg.line("profile", profile(drawn, view).map(point => @place(view, point)))
+  face = svg.pierced("face", outline, hole_rim(drawn).map(point => @place(view, point)))
+  curves =
+    profile(drawn, view).map(piece => svg.line("profile", piece.map(point => @place(view, point))))
 
   // The backing is a few pixels behind the deepest part of the face, to show which side reflects.
   depth = max(drawn.sag(drawn.diameter / 2.0), 0.0) * @pixels_per_mm + 3.0
-  backing = svg.polygon("backing", outline.map(point => point - view.flatten(drawn.facing) * depth))
+  shift = view.flatten(drawn.facing) * depth
+  backing = svg.pierced(
+    "backing",
+    outline.map(point => point - shift),
+    bore(drawn, drawn.rim_center()).map(point => @place(view, point) - shift),
+  )
 
   is_face_seen = drawn.facing.dot(view.toward_reader()) >= 0.0
-  layers = if is_face_seen { [backing, face, curve] } else { [face, curve, backing] }
+  layers = if is_face_seen { [backing, face] + curves } else { [face] + curves + [backing] }
   state = if at < @traced.hits.size {
     "hit"
   } else if at == @traced.hits.size {
@@ -142,24 +149,59 @@ fn Scene.mirror_shapes(self, view: View, at: Int) -> Html {
   svg.group("mirror {state}", vec2(0.0, 0.0), layers)
 }
 
-fn rim(drawn: Mirror) -> List<Vector> {
-  first = drawn.facing.unit_perpendicular() else panic("a mirror faces some way")
-  second = drawn.facing.cross(first)
+// This goes over the mirrors and the beam, so that they can't hide it. A hole that's too small to
+// see is a dot.
+fn Scene.hole_shape(self, view: View, drawn: Mirror) -> Html? {
+  outline = hole_rim(drawn).map(point => @place(view, point))
+  if outline.is_empty() { return none }
+  if drawn.hole_diameter * @pixels_per_mm >= 3.0 { return svg.polygon("hole", outline) }
+
+  center = @place(view, drawn.center)
+  svg.line("pinhole", [center, center])
+}
+
+fn rim(drawn: Mirror) -> List<Vector> { circle(drawn.rim_center(), drawn.facing, drawn.diameter) }
+
+fn hole_rim(drawn: Mirror) -> List<Vector> {
+  bore(drawn, drawn.center + drawn.facing * drawn.sag(drawn.hole_diameter / 2.0))
+}
+
+// Returns the hole's outline around a point of the axis, or no points if there's no hole.
+fn bore(drawn: Mirror, middle: Vector) -> List<Vector> {
+  if drawn.has_hole() { circle(middle, drawn.facing, drawn.hole_diameter) } else { [] }
+}
+
+fn circle(middle: Vector, axis: Vector, diameter: F64) -> List<Vector> {
+  first = axis.unit_perpendicular() else panic("a mirror faces some way")
+  second = axis.cross(first)
   List.filled_by(36, step => {
-    turn = space.direction_from_degrees(F64(step) * 10.0) * (drawn.diameter / 2.0)
-    drawn.rim_center() + first * turn.x + second * turn.y
+    turn = space.direction_from_degrees(F64(step) * 10.0) * (diameter / 2.0)
+    middle + first * turn.x + second * turn.y
   })
 }
 
-// Returns the section of a curved mirror that shows its curve best. A flat one needs none.
-fn profile(drawn: Mirror, view: View) -> List<Vector> {
-  if drawn.curvature == 0.0 { return [] }
+// Returns the section of a curved mirror that shows its curve best, in two pieces if there's a
+// hole. A flat one needs no points.
+fn profile(drawn: Mirror, view: View) -> List<List<Vector>> {
+  if drawn.curvature == 0.0 { return [[]] }
 
-  sideways = frame.direction_of(drawn.facing.cross(view.toward_reader())) else return []
-  List.filled_by(13, step => {
-    from_axis = F64(step - 6) / 6.0 * (drawn.diameter / 2.0)
-    drawn.center + sideways * from_axis + drawn.facing * drawn.sag(from_axis)
-  })
+  sideways = frame.direction_of(drawn.facing.cross(view.toward_reader())) else return [[]]
+  (inner, outer) = (drawn.hole_diameter / 2.0, drawn.diameter / 2.0)
+
+  // Rounding mustn't step past a hemisphere's rim, where there's no sag.
+  half = List.filled_by(7, step => min(inner + F64(step) / 6.0 * (outer - inner), outer))
+  other_half = half.reversed().map(from_axis => -from_axis)
+  pieces: List<List<F64>> = if drawn.has_hole() {
+    [other_half, half]
+  } else {
+    [other_half + half[1..]]
+  }
+
+  pieces.map(
+    piece => piece.map(
+      from_axis => drawn.center + sideways * from_axis + drawn.facing * drawn.sag(from_axis)
+    )
+  )
 }
 
 fn Scene.beam_shapes(self, view: View) -> List<Html> {

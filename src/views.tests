@@ -1,7 +1,7 @@
 import random
 import ./helpers {
   Fold, Heading, any_direction, any_folds, between, box, entering, fold, is_drawn_at, mirrors_for,
-  rod, setup_with, shapes_in, toward,
+  points_of, rod, setup_with, shapes_in, toward,
 }
 
 fn up_and_over() -> List<Mirror> { mirrors_for([fold(0.0, 0.0, 1.0), fold(0.0, 1.0, 0.0)]) }
@@ -98,6 +98,61 @@ test "a curved mirror is drawn to its own width and depth, with its backing behi
   deepest = scene.place(:top, bowl().center)
   expect is_drawn_at(shapes_in(top, "profile")[0][6], deepest)
   expect shapes_in(top, "backing")[0].all(point => point.x > deepest.x)
+}
+
+// Reads back the outline and the hole of the one pierced shape that has this class.
+fn loops_in(drawing: Str, class: Str) -> List<List<Point>> {
+  [_, rest] =
+    drawing.split_text("<path class='{class}' fill-rule='evenodd'").list() else panic("there's one")
+  rest.cut('/').0.split('M').list()[1..].map(points => points_of(points.cut('Z').0))
+}
+
+test "a hole is outlined in place, and cut out of the face and the back" (seed: u64, view: View) {
+  var rng = random.new(seed)
+  drilled = Mirror {
+    ..bowl(),
+    facing: any_direction(edit rng),
+    curvature: F64(rng.below(3) - 1) * 0.02,
+    hole_diameter: 28.0,
+  }
+
+  scene = Scene.new(path.follow(entering(), [drilled]), [drilled])
+  drawing = scene.text(view)
+  [outline] = shapes_in(drawing, "hole") else panic("there's one hole")
+  expect loops_in(drawing, "face")[1] == outline and loops_in(drawing, "backing").size == 2
+  expect loops_in(drawing, "backing").all(points => points.all(is_on_panel))
+
+  // On a sphere of radius 50, the hole's rim is 2 mm from the center's plane.
+  middle = scene.place(view, drilled.center + drilled.facing * (drilled.curvature * 100.0))
+  for heading in [vec2(1.0, 0.0), vec2(-1.0, 0.0), vec2(0.0, 1.0), vec2(0.0, -1.0)] {
+    expected = 14.0 * (1.0 - view.flatten(drilled.facing).dot(heading).powi(2)).sqrt()
+    expect outline.map(point => (point - middle).dot(heading) / scene.pixels_per_mm).max()
+        is some(reach)
+      and reach.is_near(expected, 0.1)
+  }
+}
+
+test "a curved mirror's profile stops at its hole" {
+  drilled = Mirror { ..bowl(), hole_diameter: 28.0 }
+  scene = Scene.new(path.follow(entering(), [drilled]), [drilled])
+  [first, second] = shapes_in(scene.text(:top), "profile") else panic("it's in two pieces")
+  for (point, x, y) in [
+    (first[0], 90.0, -30.0),
+    (first[6], 98.0, -14.0),
+    (second[0], 98.0, 14.0),
+    (second[6], 90.0, 30.0),
+  ] {
+    expect is_drawn_at(point, scene.place(:top, vec3(x, y, 0.0)))
+  }
+}
+
+test "neither a nearer mirror nor the beam hides a hole, and a tiny one is a dot" {
+  (hole_diameter, class) = each((20.0, "hole"), (1e-9, "pinhole"))
+  mirrors = [Mirror { ..bowl(), hole_diameter }, Mirror { ..bowl(), center: vec3(150.0, 0.0, 0.0) }]
+  drawing = drawn(mirrors, each(View.all))
+  (_, some(after)) = drawing.cut_text("class='{class}'") else panic("the hole is drawn")
+  expect not after.contains("class='mirror") and not after.contains("class='beam")
+  expect shapes_in(drawing, "hole").size + shapes_in(drawing, "pinhole").size == 1
 }
 
 fn is_on_panel(point: Point) -> Bool {
