@@ -7,7 +7,7 @@
 // the distance from the axis grows, and the sum of the two is convex everywhere. So for a part that
 // may enter the bore, the search takes the distance from the axis as added to both terms.
 import ./leg { Leg }
-import ./solid { Solid }
+import ./solid { Bore, Solid }
 
 // Returns the least gap. If that isn't below `ceiling`, it may return a greater one, and is
 // quicker.
@@ -17,13 +17,11 @@ pub fn least(leg: Leg, solid: Solid, ceiling: F64 = F64.infinity()) -> F64 {
   least_between(leg, solid, from, to, min(from.gap, to.gap), ceiling)
 }
 
-data Sample { along: F64, distance: F64, outside_bore: F64, gap: F64 }
+data Sample { along: F64, distance: F64, gap: F64 }
 
 fn sample(leg: Leg, solid: Solid, along: F64) -> Sample {
-  point = leg.point_at(along)
-  distance = solid.distance_to(point)
-  gap = distance - leg.width_at(along) / 2.0
-  Sample { along, distance, outside_bore: solid.outside_bore(point), gap }
+  distance = solid.distance_to(leg.point_at(along))
+  Sample { along, distance, gap: distance - leg.width_at(along) / 2.0 }
 }
 
 // `known` is the least gap so far, which includes those at `from` and `to`.
@@ -40,7 +38,8 @@ fn least_between(
 
   // Over one half, the distance is above the other half's chord, extended, and the width is below
   // its own chord. So the gap is at least the middle's, or else the end's less this bend.
-  bend = from.distance + to.distance - 2.0 * middle.distance + bore_bend(from, middle, to)
+  var bend = from.distance + to.distance - 2.0 * middle.distance
+  if solid.bore is some(bore) { bend += bore_bend(leg, bore, from.along, to.along) }
   if bend <= tolerance(leg, solid, to.along) { return found }
 
   if from.gap - bend < min(found, ceiling) {
@@ -55,10 +54,12 @@ fn least_between(
 }
 
 // Returns the bend in the distance from a hole's axis, or 0 if this part stays out of the bore.
-fn bore_bend(from: Sample, middle: Sample, to: Sample) -> F64 {
-  bend = from.outside_bore + to.outside_bore - 2.0 * middle.outside_bore
-  may_enter = middle.outside_bore < 0.0 or min(from.outside_bore, to.outside_bore) < bend
-  if may_enter { bend } else { 0.0 }
+fn bore_bend(leg: Leg, bore: Bore, from: F64, to: F64) -> F64 {
+  first = bore.from_axis(leg.point_at(from))
+  middle = bore.from_axis(leg.point_at((from + to) / 2.0))
+  last = bore.from_axis(leg.point_at(to))
+  bend = first + last - 2.0 * middle
+  if min(middle, min(first, last) - bend) < bore.radius { bend } else { 0.0 }
 }
 
 // This has to be above the rounding in a distance, or a leg that runs beside a solid would be split

@@ -22,12 +22,18 @@ data Cap {
   hole_depth: F64,  // The hole's wall runs from this height up to `depth`.
 }
 
+// The cylinder that a hole is drilled along, taken as endless.
+pub data Bore { center: Vector, axis: Vector, radius: F64 }
+
+pub fn Bore.from_axis(self, point: Vector) -> F64 { frame.across(point - @center, @axis).length() }
+
 type Shape = obstacle(Obstacle) | cap(Cap)
 
 pub type Solid {
   shape: Shape,
   // About its largest coordinate, which says how much rounding to expect.
   pub readonly extent: F64,
+  pub readonly bore: Bore? = none,
 }
 
 pub fn Solid.of_obstacle(obstacle: Obstacle) -> Solid {
@@ -49,7 +55,12 @@ pub fn Solid.of_mirror(mirror: Mirror) -> Solid {
     hole_depth: depth_at(hole_radius, curvature),
   }
 
-  Solid { shape: :cap(cap), extent: mirror.center.max_abs_component() + radius }
+  bore = Bore { center: cap.center, axis: cap.axis, radius: hole_radius }
+  Solid {
+    shape: :cap(cap),
+    extent: mirror.center.max_abs_component() + radius,
+    bore: if mirror.has_hole() { bore } else { none },
+  }
 }
 
 // This is the sag, with more care near a hemisphere. There, one rounding of the sine would take
@@ -75,16 +86,6 @@ pub fn Solid.distance_to(self, point: Vector) -> F64 {
   }
 }
 
-// Returns how far a point is outside the hole's bore, taken as endless, so it's negative in line
-// with the hole. It's 0 everywhere if there's no hole.
-pub fn Solid.outside_bore(self, point: Vector) -> F64 {
-  if @shape is :cap(cap) and cap.hole_radius > 0.0 {
-    frame.across(point - cap.center, cap.axis).length() - cap.hole_radius
-  } else {
-    0.0
-  }
-}
-
 fn Rod.distance_to(self, point: Vector) -> F64 {
   on_axis = shapes.closest_point_on_segment(point, @from, @to)
   max((point - on_axis).length() - @diameter / 2.0, 0.0)
@@ -99,7 +100,7 @@ fn Cap.distance_to(self, point: Vector) -> F64 {
   // from there through the hole's rim, the hole's wall is nearest.
   scaled = vec2(@curvature * from_axis, 1.0 - @curvature * height)
   is_in_cone = from_axis * (1.0 - @curvature * @hole_depth) < scaled.y * @hole_radius
-  if from_axis < @hole_radius or is_in_cone {
+  if @hole_radius > 0.0 and (from_axis < @hole_radius or is_in_cone) {
     past_wall = height - min(max(height, @hole_depth), @depth)
     return vec2(from_axis - @hole_radius, past_wall).length()
   }
