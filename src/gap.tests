@@ -62,7 +62,8 @@ fn any_solid(edit rng: Rng, near: Vector) -> Solid {
   }
 }
 
-// The model walks the leg in 1,000 steps, and then closes in on each dip that it passed.
+// The model walks the leg in 1,000 steps, and then closes in on each dip that it passed. A
+// closer look takes in three steps each way, since a small hole can split a dip in two.
 fn walked(run: Leg, thing: Solid, from: F64, to: F64, steps: Int = 1000) -> F64 {
   places = List.filled_by(steps + 1, step => from + (to - from) * F64(step) / F64(steps))
   gaps = places.map(along => thing.distance_to(run.point_at(along)) - run.width_at(along) / 2.0)
@@ -72,9 +73,9 @@ fn walked(run: Leg, thing: Solid, from: F64, to: F64, steps: Int = 1000) -> F64 
   var found = gaps[lowest]
   for at in 0..=steps {
     (before, after) = (max(at - 1, 0), min(at + 1, steps))
-    is_dip = steps == 1000 and gaps[at] < gaps[before] - 1e-9 and gaps[at] <= gaps[after]
+    is_dip = gaps[at] < gaps[before] - 1e-9 and gaps[at] <= gaps[after]
     if at == lowest or is_dip {
-      found = min(found, walked(run, thing, places[before], places[after], 20))
+      found = min(found, walked(run, thing, places[max(at - 3, 0)], places[min(at + 3, steps)], 60))
     }
   }
 
@@ -138,6 +139,14 @@ test "a leg along a long bore, or across a wide ring, is measured, and soon" (se
 }
 
 test "through a hole or past it, no point of a leg has a smaller gap" (seed: u64) {
+  expect_holes_measured(seed)
+}
+
+test "a leg that passes both sides of a hole in quick turn gets the smaller gap" {
+  expect_holes_measured(6747905714363119987)
+}
+
+fn expect_holes_measured(seed: u64) {
   var rng = random.new(seed)
   length = 10.0.pow(between(edit rng, 1.0, 2.6))
   legs = leg.follow(trace_of(any_folds(edit rng)), between(edit rng, 0.0, 20.0), length)
@@ -150,5 +159,28 @@ test "through a hole or past it, no point of a leg has a smaller gap" (seed: u64
       last.point_at(rng.float() * length) + any_direction(edit rng) * (rng.float() * hole_diameter)
     thing = drilled(center, any_direction(edit rng), diameter, hole_diameter, curvature)
     expect_walk_agrees(edit rng, last, thing)
+  }
+}
+
+test "a leg through a hole's very edge touches it, at any size and slant" (seed: u64) {
+  var rng = random.new(seed)
+  for _ in 0..20 {
+    [distance, length, radius] =
+      [0, 1, 2].map(_ => 10.0.pow(between(edit rng, -3.0, 8.7))) else panic("there are three")
+    carried = Frame.upright(any_direction(edit rng), any_direction(edit rng), true) else continue
+    start = Beam { position: any_direction(edit rng) * distance, frame: carried }
+    run = leg.follow(path.follow(start, []), 0.0, length)[0]
+
+    // The leg runs almost along the axis, or almost across it, or anywhere between.
+    lean = any_direction(edit rng) * 10.0.pow(between(edit rng, -16.0, 1.0))
+    square = if rng.below(2) == 0 { carried.forward } else { carried.up }
+    facing = frame.direction_of(square + lean) else continue
+    outward = facing.cross(any_direction(edit rng)).normalize_or_zero()
+    sine = [rng.float(), 1e-9, 0.999][rng.below(3)]
+    sign = F64(rng.below(3) - 1)
+    sag = sign * radius * sine * sine / (1.0 + (1.0 - sine * sine).sqrt())
+    center = run.point_at(rng.float() * length) - outward * (radius * sine) - facing * sag
+    thing = drilled(center, facing, 2.0 * radius, 2.0 * radius * sine, sign / radius)
+    expect least(run, thing) <= 2e-9 + 2e-14 * (distance + length + radius)
   }
 }

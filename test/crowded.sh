@@ -48,4 +48,20 @@ def rods(y):
 
 run(cavity, rods(10), 0, ["Leg 1: gap 5.000 mm to obstacle 1000", "Clearance:    clear"])
 run(cavity, rods(0), 4, ["Leg 1: gap -2.000 mm to obstacle 1, blocked", "Clearance:    fails"])
+
+# Each mirror is a ring that's a little wider and further out than the last, so the legs skim the
+# holes of many others.
+corners = [((100 + index / 10) * (-1) ** index, 20 * (index % 2)) for index in range(1001)]
+rings, heading = [], (1, 0)
+for index, (here, after) in enumerate(zip(corners, corners[1:])):
+    leaving = [(a - h) / math.dist(here, after) for a, h in zip(after, here)]
+    azimuth = math.atan2(leaving[1] - heading[1], leaving[0] - heading[0])
+    heading, aside = leaving, 10 + index / 50
+    rings.append({
+        "position": [here[0] + aside * math.sin(azimuth), here[1] - aside * math.cos(azimuth), 0],
+        "azimuth": math.degrees(azimuth), "elevation": 0,
+        "diameter": 2 * aside + 10, "hole_diameter": 2 * aside - 5,
+    })
+
+run(rings, boxes, 4, ["Rim 1000: beam 4.000 mm wide, margin 3.000 mm", "Clearance:    fails"])
 PY
