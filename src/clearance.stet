@@ -71,6 +71,11 @@ pub fn check(traced: Trace, setup: Setup) -> Clearance? {
 
 // The margin is the outer rim's, unless the beam spills further into the hole.
 fn rim_at(arriving: Leg, hit: Hit) -> Rim {
+  // It passes just if the beam spills neither over the outer rim nor into a hole.
+  claim (result.margin > -0.0005)
+    == (footprint.margin(arriving, hit) > -0.0005
+      and (not (hit.mirror.hole_diameter > 0.0) or footprint.hole_margin(arriving, hit) > -0.0005))
+
   outer = Rim { width: arriving.width_at(arriving.length), margin: footprint.margin(arriving, hit) }
   if not hit.mirror.has_hole() { return outer }
 

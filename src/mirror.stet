@@ -63,6 +63,17 @@ pub fn Mirror.meet(self, origin: Vector, forward: Direction) -> Contact? {
     frame.is_within(contact.point, origin + forward * contact.distance, 1e-4)
   }
 
+  // No hit is inside the hole. Rounding is allowed 1e-4 mm, and a thousandth of the hole's size.
+  claim if result is some(contact) {
+    not (2.0 * distance_from_axis(self, contact.point) < 0.999 * @hole_diameter)
+  }
+
+  claim if result is some(contact)
+      and is_in_reach(origin, @center, contact.distance)
+      and 0.0 <= @hole_diameter <= @diameter <= 1e9 {
+    not (2.0 * distance_from_axis(self, contact.point) < @hole_diameter - 2e-4)
+  }
+
   contact = try @first_contact(origin, forward)
   if @is_in_hole(contact.point, origin) { return none }
   if contact.normal.dot(forward) < 0.0 { contact } else { none }
@@ -70,8 +81,21 @@ pub fn Mirror.meet(self, origin: Vector, forward: Direction) -> Contact? {
 
 // The hole's rim gets the same slack as the outer one, but never enough to close a tiny hole.
 fn Mirror.is_in_hole(self, point: Vector, origin: Vector) -> Bool {
+  claim if not result
+      and is_in_reach(origin, @center, 0.0)
+      and 0.0 <= @hole_diameter <= @diameter <= 1e9 {
+    not (2.0 * distance_from_axis(self, point) < @hole_diameter - 2e-4)
+  }
+
   across = 2.0 * @off_center(point)
+  prove identical(across, 2.0 * distance_from_axis(self, point))
+  proof slack_keeps_hole(across, @hole_diameter, @slack(origin))
   across < @hole_diameter - 2.0 * @slack(origin) or across < 0.999 * @hole_diameter
+}
+
+spec fn distance_from_axis(mirror: Mirror, point: Vector) -> F64 {
+  offset = point - mirror.center
+  (offset - mirror.facing * mirror.facing.dot(offset)).length()
 }
 
 // These limits are wider than any leg of a layout, whose centers and diameters are within 1e9 mm.
@@ -144,6 +168,8 @@ fn Mirror.first_contact(self, origin: Vector, forward: Direction) -> Contact? {
 // Returns how far rounding may have moved a ray, beside the mirror. It's about 45 times a float's
 // precision, which leaves room for a few earlier reflections.
 fn Mirror.slack(self, origin: Vector) -> F64 {
+  claim if is_in_reach(origin, @center, 0.0) and 0.0 <= @diameter <= 1e9 { 0.0 <= result <= 6e-5 }
+
   1e-14 * (origin.max_abs_component() + @center.max_abs_component() + @diameter)
 }
 
@@ -165,4 +191,10 @@ proof fn stays_on_ray(origin: Vector, center: Vector, forward: Direction, to_nea
   prove center.x.abs() <= 2.1e9 and center.y.abs() <= 2.1e9 and center.z.abs() <= 2.1e9
   prove to_nearest.abs() <= 1.3e10
   prove t.abs() <= 2.4e10
+}
+
+proof fn slack_keeps_hole(across: F64, hole: F64, slack: F64) {
+  claim if 0.0 <= hole <= 1e9 and 0.0 <= slack <= 6e-5 and across < hole - 2e-4 {
+    across < hole - 2.0 * slack
+  }
 }
