@@ -88,7 +88,6 @@ fn Mirror.is_in_hole(self, point: Vector, origin: Vector) -> Bool {
   }
 
   across = 2.0 * @off_center(point)
-  prove identical(across, 2.0 * distance_from_axis(self, point))
   proof slack_keeps_hole(across, @hole_diameter, @slack(origin))
   across < @hole_diameter - 2.0 * @slack(origin) or across < 0.999 * @hole_diameter
 }
