@@ -461,6 +461,29 @@ test "a hole that's as wide as its mirror is refused" with scenarios {
   })
 }
 
+// Expects this verdict on a beam that meets one mirror, and this of its rim.
+fn expect_rim(diameter: Str, only: Str, rim: Str, is_clear: Bool) {
+  expect_check(along_x(diameter, "\"mirrors\": [{only}]"), if is_clear { 0 } else { 4 }, [
+    "Leg 1: nothing to clear",
+    "Rim 1: {rim}",
+    "Leg 2: nothing to clear",
+    "Clearance:    {if is_clear { "clear" } else { "fails" }}",
+  ])
+}
+
+test "a beam whose edge misses a convex mirror is clipped" with scenarios {
+  convex = `{"position": [100, 0, 0], "azimuth": 135, "elevation": 0, "radius_of_curvature": -50}`
+  expect_rim("17", convex, "beam 17.000 mm wide, margin -0.961 mm, clipped", is_clear: false)
+}
+
+test "a hole's margin is measured in the plane of the hole's rim" with scenarios {
+  drilled = `
+    {"position": [100, 0, 20], "azimuth": 180, "elevation": 40,
+     "diameter": 80, "radius_of_curvature": 150, "hole_diameter": 40}
+    `
+  expect_rim("12", drilled, "beam 12.000 mm wide, margin -0.600 mm, clipped", is_clear: false)
+}
+
 table Offset | text: Str {
   zero       | "0"
   tiny       | "1e-300"
