@@ -2,8 +2,8 @@ import random
 import vectors { vec3 }
 import extra/space
 import ./helpers {
-  any_direction, any_folds, between, box, entering, fold, mirrors_for, real_ray, rod, setup_with,
-  trace_of,
+  any_curved_mirror, any_direction, any_folds, between, box, entering, fate_of, fold, mirrors_for,
+  real_ray, rod, setup_with, trace_of,
 }
 import ./report
 import ./solid { Rod }
@@ -97,6 +97,40 @@ test "a beam is never clear if a real ray in it falls through the hole" (seed: u
     start = space.direction(between(edit rng, 0.0, 7.0)) * (4.999 * rng.float().sqrt())
     landed = real_ray(vec3(0.0, start.x, start.y), [drilled]).at
     expect (landed - center).length() >= hole_diameter / 2.0 or not found.is_clear()
+  }
+}
+
+// Returns the widest beam that's clear, or none if no beam is.
+fn widest_clear(traced: Trace) -> F64? {
+  var clear: F64? = none, width = 16.0, step = 16.0
+  for _ in 0..24 {
+    step /= 2.0
+    if (try check(traced, setup_with(width))).is_clear() {
+      clear = width
+      width += step
+    } else {
+      width -= step
+    }
+  }
+
+  clear
+}
+
+test "every real ray of a clear beam is reflected by the first curved mirror" (seed: u64) {
+  var rng = random.new(seed)
+  flats = mirrors_for(List.filled_by(rng.below(2), _ => fold(0.3, 1.0, -0.6)))
+  curved = any_curved_mirror(edit rng, real_ray(entering().position, flats))
+  width = widest_clear(path.follow(entering(), flats + [curved])) else return
+
+  // A spill that prints as 0.000 passes.
+  edge = width / 2.0 - 0.00051
+  if edge < 0.0 { return }
+
+  for share in [1.0, rng.float()] {
+    for degrees in 0..360 {
+      start = space.direction_from_degrees(F64(degrees)) * (edge * share)
+      expect fate_of(real_ray(vec3(0.0, start.x, start.y), flats), curved) == :reflected
+    }
   }
 }
 

@@ -85,6 +85,45 @@ pub fn real_ray(start: Vector, mirrors: [Mirror]) -> Ray {
   Ray { at, heading }
 }
 
+pub type Fate = reflected | missed | fell_into_hole | struck_back
+
+// Follows a real ray to a curved mirror, from far back along its line.
+pub fn fate_of(ray: Ray, curved: Mirror) -> Fate {
+  radius = 1.0 / curved.curvature
+  middle = curved.center + curved.facing * radius
+  closest = ray.at + ray.heading * (middle - ray.at).dot(ray.heading)
+  half_chord = (radius * radius - (closest - middle).length_squared()).sqrt()
+  landed = [closest - ray.heading * half_chord, closest + ray.heading * half_chord].first_where(
+    point => is_on_cap(point, curved, curved.diameter)
+  ) else return :missed
+
+  if is_on_cap(landed, curved, curved.hole_diameter) { return :fell_into_hole }
+
+  normal = (middle - landed) / radius
+  if normal.dot(ray.heading) >= 0.0 { :struck_back } else { :reflected }
+}
+
+// Whether a point of a mirror's sphere is in the part of this diameter around the mirror's center.
+fn is_on_cap(point: Vector, curved: Mirror, diameter: F64) -> Bool {
+  offset = point - curved.center
+  offset.dot(curved.facing) * curved.curvature < 1.0
+    and offset.cross(curved.facing).length() < diameter / 2.0
+}
+
+// Returns a mirror that's 25.4 mm across, from shallow to a hemisphere, and drilled half the time.
+// It's somewhere near a ray, 100 mm along it, and may face any way but straight away.
+pub fn any_curved_mirror(edit rng: Rng, ray: Ray) -> Mirror {
+  radius = 12.7 * 100.0.pow(rng.float().powi(3))
+  Mirror {
+    center: ray.at + ray.heading * 100.0 + any_direction(edit rng) * between(edit rng, 0.0, 10.0),
+    facing: frame.direction_of(any_direction(edit rng) - ray.heading * between(edit rng, 0.0, 2.0))
+      else panic("they don't cancel"),
+    diameter: 25.4,
+    curvature: if rng.below(2) == 0 { 1.0 / radius } else { -1.0 / radius },
+    hole_diameter: if rng.below(2) == 0 { 0.0 } else { between(edit rng, 0.5, 12.0) },
+  }
+}
+
 // Up to four folds, curved either way or flat.
 pub fn any_folds(edit rng: Rng) -> List<Fold> {
   List.filled_by(rng.below(5), _ => Fold {
