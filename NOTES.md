@@ -14,6 +14,7 @@
 8. The clearance check never stops the trace, or changes a hit, the image or a focus.
 9. A trace that stopped early never gets a verdict on clearance.
 10. No hit is ever reported inside a hole.
+11. I'm never told `clear` if real rays miss the first curved mirror, fall into its hole or strike its back.
 
 ## Other rules
 - Mirrors are round. Mirrors, obstacles, legs and rims count from 1, in the report, the drawing and error messages.

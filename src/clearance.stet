@@ -12,14 +12,16 @@ pub data Setup { beam_diameter: F64, exit_length: F64, obstacles: List<Obstacle>
 pub type Thing = obstacle(Int) | mirror(Int)  // Each counts from 1.
 
 pub data Nearest { thing: Thing, gap: F64 }
-pub data Rim { width: F64, margin: F64 }
+pub type Rim = measured(width: F64, margin: F64) | too_oblique
 
 // The least number that prints as 0.001.
 const least_printed = 0.0005
 
 pub fn Nearest.is_blocked(self) -> Bool { not (@gap >= least_printed) }
 
-pub fn Rim.is_clipped(self) -> Bool { not (@margin > -least_printed) }
+fn is_spill(margin: F64) -> Bool { not (margin > -least_printed) }
+
+pub fn Rim.passes(self) -> Bool { self is :measured(_, margin) and not is_spill(margin) }
 
 pub type Clearance {
   pub readonly legs: List<Nearest?>,  // A leg has none if it has nothing to clear.
@@ -34,11 +36,11 @@ pub fn Clearance.is_clear(self) -> Bool {
       and (every found in @legs {
         if found is some(nearest) { nearest.gap >= 0.0005 }
       })
-      and (every rim in @rims { rim.margin > -0.0005 }))
+      and (every rim in @rims { rim is :measured(_, margin) and margin > -0.0005 }))
 
   not @is_too_wide
     and not @legs.any(found => found is some(nearest) and nearest.is_blocked())
-    and not @rims.any(rim => rim.is_clipped())
+    and @rims.all(rim => rim.passes())
 }
 
 // Returns none if the beam didn't get through.
@@ -71,16 +73,21 @@ pub fn check(traced: Trace, setup: Setup) -> Clearance? {
 
 // The margin is the outer rim's, unless the beam spills further into the hole.
 fn rim_at(arriving: Leg, hit: Hit) -> Rim {
-  // It passes just if the beam spills neither over the outer rim nor into a hole.
-  claim (result.margin > -0.0005)
-    == (footprint.margin(arriving, hit) > -0.0005
+  // It passes just if the beam has a footprint, which spills neither over the outer rim nor into a
+  // hole.
+  claim (result is :measured(_, margin) and margin > -0.0005)
+    == (footprint.exists(hit)
+      and footprint.margin(arriving, hit) > -0.0005
       and (not (hit.mirror.hole_diameter > 0.0) or footprint.hole_margin(arriving, hit) > -0.0005))
 
-  outer = Rim { width: arriving.width_at(arriving.length), margin: footprint.margin(arriving, hit) }
-  if not hit.mirror.has_hole() { return outer }
+  if not footprint.exists(hit) { return :too_oblique }
 
-  inner = Rim { ..outer, margin: footprint.hole_margin(arriving, hit) }
-  if not inner.is_clipped() or outer.margin <= inner.margin { outer } else { inner }
+  width = arriving.width_at(arriving.length)
+  outer = footprint.margin(arriving, hit)
+  if not hit.mirror.has_hole() { return :measured(width, outer) }
+
+  inner = footprint.hole_margin(arriving, hit)
+  :measured(width, if not is_spill(inner) or outer <= inner { outer } else { inner })
 }
 
 // They're in the order that settles a tie.

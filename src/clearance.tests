@@ -3,7 +3,7 @@ import vectors { vec3 }
 import extra/space
 import ./helpers {
   any_curved_mirror, any_direction, any_folds, between, box, entering, fate_of, fold, mirrors_for,
-  real_ray, rod, setup_with, trace_of,
+  real_ray, rod, setup_with, toward, trace_of,
 }
 import ./report
 import ./solid { Rod }
@@ -23,7 +23,7 @@ test "blocked and clipped change just where the printed number does" {
   number = each(edge.nextafter(-1.0), edge, edge.nextafter(1.0))
   printed = report.fixed(number, 3)
   expect Nearest { thing: :obstacle(1), gap: number }.is_blocked() == (printed != "0.001")
-  expect Rim { width: 1.0, margin: number }.is_clipped() == (printed == "-0.001")
+  expect Rim.measured(1.0, number).passes() == (printed != "-0.001")
 }
 
 test "a blocked leg, a clipped rim or a leg that's too wide is enough to fail" {
@@ -34,7 +34,15 @@ test "a blocked leg, a clipped rim or a leg that's too wide is enough to fail" {
 
   wide = checked(trace_of([fold(-1.0, 0.0, 0.0, -0.05)]), setup_with(20.0, exit_length: 1e9))
   expect wide.is_too_wide and not wide.is_clear()
-  expect wide.legs == [none] and wide.rims.size == 1 and not wide.rims[0].is_clipped()
+  expect wide.legs == [none] and wide.rims.size == 1 and wide.rims[0].passes()
+}
+
+test "a beam is too oblique within 1e-9 radians of running along the rim's plane, or behind it" {
+  (tilt, is_too_oblique) = each((1.01e-9, false), (0.99e-9, true), (0.0, true), (-0.1, true))
+  facing = toward(-tilt, 0.0, 1.0)
+  dome = Mirror { center: vec3(100.0, 0.0, 4.0), facing, diameter: 50.0, curvature: -1.0 / 30.0 }
+  found = checked(path.follow(entering(), [dome]), setup_with(1.0))
+  expect (found.rims == [Rim.too_oblique]) == is_too_oblique and not found.is_clear()
 }
 
 test "a trace that stopped early isn't checked" {
@@ -83,7 +91,8 @@ test "a hole changes a rim's margin only if the beam spills into it, and it's th
     (16.0, 4.0, -2.0, false),
   )
   found = checked(path.follow(entering(), [Mirror { ..square, hole_diameter }]), setup_with(width))
-  expect found.rims[0].margin.is_near(margin, 1e-9) and found.is_clear() == is_clear
+  expect found.rims is [:measured(_, measured)] and measured.is_near(margin, 1e-9)
+  expect found.is_clear() == is_clear
 }
 
 test "a beam is never clear if a real ray in it falls through the hole" (seed: u64) {

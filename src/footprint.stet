@@ -1,35 +1,48 @@
-// The patch that the beam lights on a mirror, and how far that stays from its rim and its hole.
+// How far the beam stays from a mirror's rim, and from its hole's. Each is measured in that rim's
+// own plane. The footprint there is the cross-section at the hit, slid along the central ray.
 import extra/space
 import ./frame { Vector }
 import ./leg { Leg }
+import ./mirror
 import ./path { Hit }
+
+// A beam has no footprint if it runs along those planes, or comes from behind them.
+pub fn exists(hit: Hit) -> Bool {
+  hit.arriving.frame.forward.dot(hit.mirror.facing) <= -mirror.least_cosine
+}
 
 // Returns half the mirror's diameter, less the footprint's greatest distance from its axis.
 pub fn margin(arriving: Leg, hit: Hit) -> F64 {
-  (middle, a, b) = ellipse(arriving, hit)
-  hit.mirror.diameter / 2.0 - reach(middle, a, b)
+  radius = hit.mirror.diameter / 2.0
+  (middle, a, b) = ellipse(arriving, hit, radius)
+  radius - reach(middle, a, b)
 }
 
 // Returns the footprint's least distance from the mirror's axis, less half the hole's diameter.
 pub fn hole_margin(arriving: Leg, hit: Hit) -> F64 {
-  (middle, a, b) = ellipse(arriving, hit)
-  approach(middle, a, b) - hit.mirror.hole_diameter / 2.0
+  radius = hit.mirror.hole_diameter / 2.0
+  (middle, a, b) = ellipse(arriving, hit, radius)
+  approach(middle, a, b) - radius
 }
 
 // Returns middle, a and b, where the footprint's edge is middle + a * cos(t) + b * sin(t) from the
-// mirror's axis.
-fn ellipse(arriving: Leg, hit: Hit) -> (Vector, Vector, Vector) {
+// mirror's axis, in the plane of a rim that has this radius.
+fn ellipse(arriving: Leg, hit: Hit, radius: F64) -> (Vector, Vector, Vector) {
   (a, b) = arriving.section_at(arriving.length)
-  middle = frame.across(hit.contact.point - hit.mirror.center, hit.mirror.facing)
-  (middle, landed(a, hit), landed(b, hit))
+  facing = hit.mirror.facing
+  to_hit = hit.contact.point - hit.mirror.center
+
+  // The hit's height comes from the curvature, since a grazing beam would magnify the rounding in
+  // its coordinates. So on a flat mirror, it's exactly 0.
+  above_rim = hit.mirror.curvature * to_hit.length_squared() / 2.0 - hit.mirror.sag(radius)
+  (slid(to_hit, above_rim, hit), slid(a, a.dot(facing), hit), slid(b, b.dot(facing), hit))
 }
 
-// Slides an offset along the beam to the plane that's tangent at the hit, and returns how that
+// Slides a point along the beam to a plane that it's `height` in front of, and returns how that
 // looks along the mirror's axis.
-fn landed(offset: Vector, hit: Hit) -> Vector {
-  forward = hit.arriving.frame.forward
-  normal = hit.contact.normal
-  frame.across(offset - forward * (offset.dot(normal) / forward.dot(normal)), hit.mirror.facing)
+fn slid(point: Vector, height: F64, hit: Hit) -> Vector {
+  (forward, facing) = (hit.arriving.frame.forward, hit.mirror.facing)
+  frame.across(point - forward * (height / forward.dot(facing)), facing)
 }
 
 // Returns the greatest length of middle + a * cos(t) + b * sin(t).

@@ -1,7 +1,9 @@
 import random
 import vectors { vec3 }
 import ./helpers { any_direction, any_folds, between, entering, fold, mirrors_for, toward }
+import ./frame { Frame }
 import ./mirror { Mirror }
+import ./path { Beam }
 
 fn margin_on(only: Mirror, diameter: F64) -> F64 {
   traced = path.follow(entering(), [only])
@@ -77,6 +79,20 @@ test "at 45°, the footprint nears the hole by its long axis or its short one, o
   expect hole_margin(leg.follow(traced, 10.0, 0.0)[0], traced.hits[0]).is_near(nearest - 1.0, 1e-12)
 }
 
+// Returns how far from the axis the rays around the beam's edge cross the plane of a rim that has
+// this radius.
+fn crossings(arriving: Leg, hit: Hit, radius: F64) -> List<F64> {
+  (a, b) = arriving.section_at(arriving.length)
+  (forward, facing) = (hit.arriving.frame.forward, hit.mirror.facing)
+  sphere = 1.0 / hit.mirror.curvature
+  on_axis = hit.mirror.center + facing * (sphere * (1.0 - (1.0 - (radius / sphere).powi(2)).sqrt()))
+  List.filled_by(3600, step => {
+    turn = (F64(step) / 10.0).to_radians()
+    start = hit.arriving.position + a * turn.cos() + b * turn.sin()
+    (start + forward * ((on_axis - start).dot(facing) / forward.dot(facing)) - on_axis).length()
+  })
+}
+
 test "off center on a curved mirror, the margin is that of the beam's outermost ray" (seed: u64) {
   var rng = random.new(seed)
   var mirrors = mirrors_for(any_folds(edit rng) + [fold(-1.0, 0.2, 0.3)])
@@ -86,16 +102,38 @@ test "off center on a curved mirror, the margin is that of the beam's outermost 
   traced = path.follow(entering(), mirrors)
   hit = traced.hits.get(at) else return
   arriving = leg.follow(traced, 6.0, 0.0)[at]
+  furthest = crossings(arriving, hit, 12.7).max() else panic("there are samples")
+  expect -1e-9 <= 12.7 - furthest - margin(arriving, hit) <= 1e-6 * furthest
+}
 
-  (a, b) = arriving.section_at(arriving.length)
-  (forward, normal) = (hit.arriving.frame.forward, hit.contact.normal)
-  var furthest = 0.0
-  for step in 0..3600 {
-    turn = (F64(step) / 10.0).to_radians()
-    start = hit.arriving.position + a * turn.cos() + b * turn.sin()
-    on_plane = start + forward * ((hit.contact.point - start).dot(normal) / forward.dot(normal))
-    furthest = max(furthest, (on_plane - hit.mirror.center).cross(hit.mirror.facing).length())
+test "on a curved mirror, the hole's margin is that of the beam's innermost ray" (seed: u64) {
+  var rng = random.new(seed)
+  facing = toward(-1.0, between(edit rng, -1.0, 1.0), between(edit rng, -1.0, 1.0))
+  aside = space.direction(between(edit rng, 0.0, 7.0)) * 14.0
+  drilled = Mirror {
+    center: vec3(100.0, aside.x, aside.y),
+    facing,
+    diameter: 90.0,
+    curvature: between(edit rng, -0.01, 0.01),
+    hole_diameter: 16.0,
   }
 
-  expect -1e-9 <= 12.7 - furthest - margin(arriving, hit) <= 1e-6 * furthest
+  traced = path.follow(entering(), [drilled])
+  arriving = leg.follow(traced, 6.0, 0.0)[0]
+  nearest = crossings(arriving, traced.hits[0], 8.0).min() else panic("there are samples")
+  expect -1e-9 <= nearest - 8.0 - hole_margin(arriving, traced.hits[0]) <= 1e-5
+}
+
+test "far from the origin, a grazing beam's footprint stays on its hit on a flat mirror" {
+  facing = toward(-1.0 - 1e-8, 1.0, 0.0)
+  start = Beam {
+    position: vec3(1e8, 1e8, 0.0),
+    frame: Frame.squared(toward(1.0, 1.0, 0.0), toward(0.0, 0.0, 1.0), is_right_handed: true),
+  }
+
+  center = vec3(1e8 + 100.0, 1e8 + 100.0 + each(1e-8, 3e-8, 5e-8), 0.0)
+  grazed = Mirror { center, facing, diameter: 100.0, curvature: 0.0 }
+  traced = path.follow(start, [grazed])
+  off_center = grazed.off_center(traced.hits[0].contact.point)
+  expect margin(leg.follow(traced, 0.0, 0.0)[0], traced.hits[0]).is_near(50.0 - off_center, 1e-9)
 }

@@ -194,7 +194,7 @@ test "an astigmatic beam passes a slot near its foci" with scenarios {
   )
   expect_check(input, 0, [
     "Leg 1: gap 170.000 mm to obstacle 2",
-    "Rim 1: beam 20.000 mm wide, margin 10.858 mm",
+    "Rim 1: beam 20.000 mm wide, margin 10.076 mm",
     "Leg 2: gap 5.358 mm to obstacle 1",
     "Clearance:    clear",
   ])
@@ -250,11 +250,11 @@ test "a beam is reshaped by curved mirrors that aren't in one plane" with scenar
     "Leg 1: gap 20.000 mm to obstacle 1",
     "Rim 1: beam 20.000 mm wide, margin 10.858 mm",
     "Leg 2: gap 19.995 mm to obstacle 1",
-    "Rim 2: beam 20.000 mm wide, margin 9.190 mm",
+    "Rim 2: beam 20.000 mm wide, margin 8.958 mm",
     "Leg 3: gap 20.345 mm to obstacle 1",
     "Rim 3: beam 17.252 mm wide, margin 14.877 mm",
     "Leg 4: gap 34.579 mm to obstacle 1",
-    "Rim 4: beam 15.531 mm wide, margin 16.438 mm",
+    "Rim 4: beam 15.531 mm wide, margin 15.784 mm",
     "Leg 5: gap 1.430 mm to obstacle 2",
     "Clearance:    clear",
   ])
@@ -386,7 +386,7 @@ test "a Cassegrain's beam leaves through its first mirror" with scenarios {
     Leg 1: gap 8.000 mm to mirror 2
     Rim 1: beam 8.000 mm wide, margin 3.000 mm
     Leg 2: nothing to clear
-    Rim 2: beam 1.992 mm wide, margin 2.030 mm
+    Rim 2: beam 1.992 mm wide, margin 2.045 mm
     Leg 3: gap 3.090 mm to mirror 1
     Clearance:    clear
 
@@ -482,6 +482,14 @@ test "a hole's margin is measured in the plane of the hole's rim" with scenarios
      "diameter": 80, "radius_of_curvature": 150, "hole_diameter": 40}
     `
   expect_rim("12", drilled, "beam 12.000 mm wide, margin -0.600 mm, clipped", is_clear: false)
+}
+
+test "a beam that runs along a dome's rim plane is too oblique" with scenarios {
+  dome = `
+    {"position": [100, 0, 4], "azimuth": 0, "elevation": 90,
+     "diameter": 50, "radius_of_curvature": -30}
+    `
+  expect_rim("1", dome, "too oblique", is_clear: false)
 }
 
 table Offset | text: Str {

@@ -7,7 +7,7 @@ import ./frame { Direction, Vector }
 const least_distance = 1e-6
 
 // Below this cosine of the angle of incidence, the ray only slides along the surface.
-const least_cosine = 1e-9
+pub const least_cosine = 1e-9
 
 pub data Mirror {
   center: Vector,

@@ -89,7 +89,7 @@ fn Scene.stations_after(self, run: Leg, from: F64, to: F64) -> List<F64> {
 fn Scene.fault_shapes(self, view: View, checked: Clearance) -> List<Html> {
   var shapes = List<Html>()
   for at, found in checked.rims {
-    if found.is_clipped() {
+    if not found.passes() {
       shapes.push(svg.polygon("clipped", rim(@mirrors[at]).map(point => @place(view, point))))
     }
   }

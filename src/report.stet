@@ -125,8 +125,9 @@ fn leg_text(found: Nearest?) -> Text {
 }
 
 fn rim_text(rim: Rim) -> Text {
-  "beam {fixed(rim.width, 3)} mm wide, margin {fixed(rim.margin, 3)} mm"
-    + if rim.is_clipped() { ", clipped" } else { "" }
+  :measured(width, margin) = rim else return "too oblique"
+  "beam {fixed(width, 3)} mm wide, margin {fixed(margin, 3)} mm"
+    + if rim.passes() { "" } else { ", clipped" }
 }
 
 pub fn verdict_text(checked: Clearance) -> Text {

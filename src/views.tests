@@ -341,6 +341,19 @@ test "just the legs that are blocked and the mirrors that are clipped stand out"
   expect is_drawn_at(outline[0], scene.place(view, rim(mirrors[1])[0]))
 }
 
+test "a mirror that's too oblique stands out as a clipped one does" {
+  view = each(View.all)
+  facing = vec3(0.0, 0.0, 1.0)
+  mirrors = [Mirror { center: vec3(100.0, 0.0, 4.0), facing, diameter: 50.0, curvature: -0.03 }]
+  (traced, setup) = (path.follow(entering(), mirrors), setup_with(1.0))
+  checked = clearance.check(traced, setup)
+  expect checked is some(found) and found.rims is [:too_oblique]
+
+  scene = Scene.new(traced, mirrors, setup)
+  expect shapes_in(scene.text(view, checked), "clipped") is [outline]
+    and is_drawn_at(outline[0], scene.place(view, rim(mirrors[0])[0]))
+}
+
 test "a leg that's too wide stands out, and has no width drawn" {
   mirrors = mirrors_for([fold(-1.0, 0.0, 0.0, -0.05)])
   (traced, setup) = (path.follow(entering(), mirrors), setup_with(20.0, [], 1e9))
