@@ -1,5 +1,5 @@
 // These tests run the real main on a simulated machine.
-import server/scenarios { CommandResult, read_file, run_command }
+import server/scenarios { CommandResult, read_file, run_command, write_file }
 
 const periscope: Str = embed "../examples/periscope.json"
 const obstacles: Str = embed "../examples/obstacles.json"
@@ -97,6 +97,16 @@ test "the drawing doesn't replace a layout that came on standard input" with sce
     expect run_command("--svg periscope.json", input: periscope)
       == refused("--svg would overwrite the layout")
     expect read_file("periscope.json") == periscope
+  })
+}
+
+test "the drawing doesn't replace a layout other than the one that was read" with scenarios {
+  edited = periscope.replace("150", "160")
+  (arguments, input) = each(("--svg mine.json periscope.json", ""), ("--svg mine.json", periscope))
+  with_tool(() => {
+    write_file("mine.json", "\n{edited}")
+    expect run_command(arguments, input: input) == refused("--svg would overwrite the layout")
+    expect read_file("mine.json") == "\n{edited}"
   })
 }
 
