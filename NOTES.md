@@ -15,6 +15,7 @@
 9. A trace that stopped early never gets a verdict on clearance.
 10. No hit is ever reported inside a hole.
 11. I'm never told `clear` if real rays miss the first curved mirror, fall into its hole or strike its back.
+12. Saving a drawing never destroys a layout.
 
 ## Other rules
 - Mirrors are round. Mirrors, obstacles, legs and rims count from 1, in the report, the drawing and error messages.
@@ -36,4 +37,5 @@
 - A hole is outlined in all three views, even edge on or behind another mirror. One that's too small to see is a dot.
 - The drawing shows the beam's width as the check measures it, by its longest axis, in every view. It shows none from a leg that's too wide onward, and marks that leg as it does a blocked one.
 - After a miss, the drawing shows the obstacles and the beam's width, but marks nothing as blocked or clipped. The lost ray goes as far as the missed mirror, whatever `exit_length` is.
-- `--svg` refuses a file that holds just what was read as the layout, whether that came by name or on standard input. If the drawing can't be saved, no report is printed.
+- For `--svg`, a byte-order mark may be that of UTF-8, UTF-16 or UTF-32, and white space is any of Unicode's. A file that isn't empty and can't be read might be a layout, so it's left alone, with exit 3.
+- If the drawing can't be saved, no report is printed.

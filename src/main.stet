@@ -4,6 +4,7 @@ import io
 import system
 import ./clearance
 import ./layout
+import ./overwrite
 import ./path
 import ./report
 import ./sheet
@@ -32,14 +33,8 @@ fn read_source(file: cli.File?) -> List<u8> {
   }
 }
 
-// A layout that came through a pipe has no name to compare, so this goes by what the file holds.
-fn holds_layout(file: cli.File, source: [u8]) -> Bool {
-  found = io.stat(file.path()) else return false
-  found.kind is :file and found.size == source.size and io.read(file.path()) == source
-}
-
-fn save_drawing(file: cli.File, source: [u8], drawing: Str) {
-  if holds_layout(file, source) {
+fn save_drawing(file: cli.File, drawing: Str) {
+  if overwrite.holds_layout(file.path()) {
     fail Failure { exit: :bad_input, message: "--svg would overwrite the layout" }
   }
 
@@ -52,11 +47,7 @@ fn run(options: Options) -> Exit {
   traced = path.follow(given.beam, given.mirrors)
   checked = if given.setup is some(setup) { clearance.check(traced, setup) } else { none }
   if options.svg is some(file) {
-    save_drawing(
-      file,
-      source,
-      sheet.draw(traced, given.mirrors, given.setup, checked),
-    ) catch io.Error(e) {
+    save_drawing(file, sheet.draw(traced, given.mirrors, given.setup, checked)) catch io.Error(e) {
       fail Failure { exit: :write_failed, message: "{e}" }
     }
   }
@@ -70,6 +61,13 @@ fn run(options: Options) -> Exit {
 }
 
 fn main() -> u8 {
+  // The only file that's written is one that was just found not to hold a layout.
+  claim before io.save_or_print(out, _) {
+    out is some(saved) and last overwrite.holds_layout(saved) returned false
+  }
+
+  claim never uses files except [files.read, io.save_or_print]
+
   options = cli.read<Options>("periscope") catch e { return cli.report(e) }
   exit = run(options) catch failure {
     return io.report(failure.exit.code, "periscope: {system.unquoted_line(failure.message)}")

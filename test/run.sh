@@ -43,6 +43,22 @@ for drawing in mine.json ./mine.json soft.json hard.json; do
   done
 done
 
+# Pipes and devices are written to, and so is a stream that adds to a file.
+mkfifo pipe
+timeout 20 cat pipe > piped.svg &
+expect_exit 0 "$PROGRAM" mine.json --svg pipe
+wait
+expect_text piped.svg '</svg>'
+expect_exit 0 "$PROGRAM" mine.json --svg /dev/null
+expect_exit 0 "$PROGRAM" mine.json --svg /dev/stdout
+expect_text out '</svg>'
+for stream in '/dev/stdout >> log' '/dev/stderr 2>> log'; do
+  echo earlier > log
+  expect_exit 0 sh -c "\"\$PROGRAM\" mine.json --svg $stream"
+  expect_text log earlier
+  expect_text log '</svg>'
+done
+
 # Any other file is replaced, even one of the layout's size.
 tr '[:print:]' x < mine.json > other.svg
 expect_exit 0 "$PROGRAM" --svg other.svg < mine.json
