@@ -562,6 +562,37 @@ test "a beam that runs along a dome's rim plane is too oblique" with scenarios {
   expect_rim("1", dome, "too oblique", is_clear: false)
 }
 
+test "a relay that turns the picture over gets a caution, in the drawing too" with scenarios {
+  input = along_x(none, `
+    "mirrors": [
+      {"position": [200, 0, 0], "azimuth": 180, "elevation": 0, "radius_of_curvature": 200},
+      {"position": [0, 0, 0], "azimuth": 0, "elevation": 0, "radius_of_curvature": 200}
+    ]
+    `)
+  stdout = """
+    Mirror 1: hit at (200.000, 0.000, 0.000), 0.000 mm off center, incidence 0.000°
+      focal length 100.000 mm tangential, 100.000 mm sagittal, adds 0.000000 D of astigmatism
+    Mirror 2: hit at (0.000, 0.000, 0.000), 0.000 mm off center, incidence 0.000°
+      focal length 100.000 mm tangential, 100.000 mm sagittal, adds 0.000000 D of astigmatism
+
+    Reflections:  2
+    Direction:    (1.000000, 0.000000, 0.000000)
+    Image up:     (0.000000, 0.000000, 1.000000)
+    Image right:  (0.000000, -1.000000, 0.000000)
+    Viewer's up:  (0.000000, 0.000000, 1.000000)
+    Mirrored:     no
+    Rotation:     0.000° clockwise, looking along the beam
+    Caution:      this is the carried frame; curved mirrors can turn or flip the picture
+    Astigmatism:  none
+    Focus:        at infinity
+
+    """
+  with_tool(() => {
+    expect run_command("--svg out.svg", input: input) == CommandResult { stdout }
+    expect read_file("out.svg")?.contains(">Caution: ") == true
+  })
+}
+
 table Offset | text: Str {
   zero       | "0"
   tiny       | "1e-300"
