@@ -1,4 +1,8 @@
-import ./helpers { entering, fold, mirrors_for }
+import random
+import vectors { vec3 }
+import ./frame
+import ./helpers { any_folds, entering, fold, is_near, mirrors_for, real_ray }
+import ./report
 
 test "each view is under its own title, with the top above the front and the side beside it" {
   (view, title, corner) = each(
@@ -25,4 +29,21 @@ test "only a sheet with a hole has the holes' style, and it shows the hole in ea
   drawing = draw(path.follow(entering(), mirrors), mirrors)
   expect drawing.contains(".hole \{") and drawing.count("class='hole'") == 3
   expect drawing.contains(">Missed: the ray passes through its hole<")
+}
+
+test "real rays show the picture as it's given, or both outputs have a caution" (seed: u64) {
+  var rng = random.new(seed)
+  mirrors = mirrors_for(any_folds(edit rng))
+  traced = path.follow(entering(), mirrors)
+  cautions = [report.text(traced), draw(traced, mirrors)].map(output => output.count("Caution:"))
+
+  carried = traced.leaving.frame
+  is_as_given = [(vec3(0.0, 0.0, 1.0), carried.up), (vec3(0.0, -1.0, 0.0), carried.right)].all(
+    ((start, given)) => {
+      ray = real_ray(start, mirrors)
+      on_screen = ray.at + ray.heading * 1000.0 - traced.leaving.position
+      is_near(frame.across(on_screen, carried.forward), given)
+    }
+  )
+  expect cautions == if is_as_given { [0, 0] } else { [1, 1] }
 }
