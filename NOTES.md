@@ -8,7 +8,7 @@
 2. Mirrors are hit in the order that they're listed. The first one that the ray misses stops the trace, and I'm told its index.
 3. After every reflection, the carried frame is perpendicular and of unit length to within 1e-12.
 4. The rotation that I read is above -180 and at most 180 degrees.
-5. The rotation and the line foci are the ones that real rays beside the central one would show, apart from the turning over at a focus. After a curved mirror at an angle, the rotation is only the carried frame's.
+5. The rotation and the line foci are the ones that real rays beside the central one would show, apart from the turning over at a focus. After a curved mirror at an angle, the rotation is only the carried frame's. So whenever any mirror is curved, the rotation comes with a caution.
 6. A trace that stopped early never gives me a rotation or an astigmatism as if it had finished.
 7. I'm never told `clear` when the beam, as README.md describes it, touches a thing anywhere along a leg or spills over a rim, a hole's included.
 8. The clearance check never stops the trace, or changes a hit, the image or a focus.

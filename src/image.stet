@@ -34,20 +34,25 @@ pub fn Rotation.degrees(self) -> F64 {
 
 pub data Image {
   viewer: Frame,
-  rotation: Rotation,  // From the viewer's up to the image's.
-  is_mirrored: Bool,   // The image is flipped about its own up, so this leaves the rotation alone.
+  rotation: Rotation,   // From the viewer's up to the image's.
+  is_mirrored: Bool,    // The image is flipped about its own up, so this leaves the rotation alone.
+  needs_caution: Bool,  // A curved mirror can turn or flip the picture away from the carried frame.
 }
 
 // Returns none if the beam didn't get through.
 pub fn seen_after(traced: Trace) -> Image? {
   claim (result is none) == (traced.stop is not none)
   claim if result is some(image) { image.is_mirrored == (traced.hits.size % 2 == 1) }
+  claim if result is some(image) {
+    image.needs_caution == (any hit in traced.hits { hit.mirror.curvature != 0.0 })
+  }
 
   if traced.stop is not none { return none }
 
   viewer = viewer_of(traced.entering.frame, traced.leaving.frame)
   rotation = clockwise_to(traced.leaving.frame.up, viewer)
-  Image { viewer, rotation, is_mirrored: traced.is_mirrored() }
+  needs_caution = traced.hits.any(hit => hit.mirror.curvature != 0.0)
+  Image { viewer, rotation, is_mirrored: traced.is_mirrored(), needs_caution }
 }
 
 // Returns the angle from the viewer's up to a direction across the beam.

@@ -449,6 +449,7 @@ test "a Cassegrain's beam leaves through its first mirror" with scenarios {
     Viewer's up:  (0.000000, 0.000000, 1.000000)
     Mirrored:     no
     Rotation:     0.000° clockwise, looking along the beam
+    Caution:      this is the carried frame; curved mirrors can turn or flip the picture
     Astigmatism:  8877.797 mm between the foci, 0.152859 D at the last mirror
     Line focus:   4380.531 mm after the last mirror, lying 0.000° clockwise
     Line focus:   13258.328 mm after the last mirror, lying 90.000° clockwise

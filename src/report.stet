@@ -19,6 +19,12 @@ pub fn text(traced: Trace, checked: Clearance? = none) -> Text {
   if traced.stop is some(stop) { lines.push("Stopped at {stop_text(stop)}") }
   if image.seen_after(traced) is some(seen) and focus.after(traced) is some(found) {
     lines.append(image_lines(traced, seen))
+    if seen.needs_caution {
+      lines.push(
+        "Caution:      this is the carried frame; curved mirrors can turn or flip the picture"
+      )
+    }
+
     lines.push("Astigmatism:  {astigmatism_text(found)}")
     lines.append(focus_lines(found, seen.viewer))
   }

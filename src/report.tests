@@ -46,8 +46,9 @@ test "a curved mirror at an angle reports its own astigmatism, and the beam's" {
 
 test "the line foci turn with the image" {
   report = text(trace_of([fold(0.0, 0.0, 1.0, -0.001), fold(3.0.sqrt(), 1.0, 0.0)]))
-  expect report.lines().last_items(4) == [
+  expect report.lines().last_items(5) == [
     "Rotation:     30.000° clockwise, looking along the beam",
+    "Caution:      this is the carried frame; curved mirrors can turn or flip the picture",
     "Astigmatism:  353.553 mm between the foci, 0.965819 D at the last mirror",
     "Line focus:   807.107 mm behind the last mirror (virtual), lying 30.000° clockwise",
     "Line focus:   453.553 mm behind the last mirror (virtual), lying -60.000° clockwise",

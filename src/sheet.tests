@@ -47,3 +47,11 @@ test "real rays show the picture as it's given, or both outputs have a caution" 
   )
   expect cautions == if is_as_given { [0, 0] } else { [1, 1] }
 }
+
+test "a beam that's lost after a curved mirror gets no caution" {
+  var mirrors = mirrors_for([fold(0.0, 0.0, 1.0, 0.001), fold(0.0, 1.0, 0.0)])
+  mirrors[1].hole_diameter = 10.0
+  traced = path.follow(entering(), mirrors)
+  expect traced.hits.size == 1
+  expect not (report.text(traced) + draw(traced, mirrors)).contains("Caution")
+}

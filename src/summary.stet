@@ -54,6 +54,7 @@ pub fn draw(traced: Trace, has_overlay: Bool = false, checked: Clearance? = none
 
   if image.seen_after(traced) is some(seen) and focus.after(traced) is some(found) {
     shapes.push(field("Leaving", 365.0, Pose.of(seen), side))
+    if seen.needs_caution { shapes.append(caution()) }
     shapes.append(verdict(headline(seen), "Astigmatism: {report.astigmatism_text(found)}"))
   }
 
@@ -75,6 +76,14 @@ fn field(caption: Str, x: F64, pose: Pose, side: F64) -> Html {
     svg.arrow("right", pose.apply(vec2(44.0 * side, 0.0)), pose.apply(vec2(76.0 * side, 0.0))),
     svg.text("centered", vec2(0.0, field_radius + 18.0), caption),
   ])
+}
+
+// This goes under the leaving picture's caption.
+fn caution() -> List<Html> {
+  [
+    svg.text("centered", vec2(365.0, 249.0), "Caution: this is the carried frame;"),
+    svg.text("centered", vec2(365.0, 262.0), "curved mirrors can turn or flip the picture"),
+  ]
 }
 
 fn headline(seen: Image) -> Text {
