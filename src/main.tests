@@ -563,6 +563,27 @@ test "a beam that runs along a dome's rim plane is too oblique" with scenarios {
   expect_rim("1", dome, "too oblique", is_clear: false)
 }
 
+test "a grazing beam that strikes a shallow mirror twice is too oblique" with scenarios {
+  shallow = `
+    {"position": [100, 0, 0.1], "azimuth": 180, "elevation": 89,
+     "diameter": 50, "radius_of_curvature": 1000}
+    `
+  expect_rim("0.02", shallow, "too oblique", is_clear: false)
+}
+
+test "a beam whose edge strikes a bowl twice is too oblique, unless it's clipped" with scenarios {
+  (diameter, rim, is_clear) = each(
+    ("39", "beam 39.000 mm wide, margin 5.500 mm", true),
+    ("42", "too oblique", false),
+    ("52", "beam 52.000 mm wide, margin -1.000 mm, clipped", false),
+  )
+  bowl = `
+    {"position": [100, 0, 0], "azimuth": 180, "elevation": 0,
+     "diameter": 50, "radius_of_curvature": 30}
+    `
+  expect_rim(diameter, bowl, rim, is_clear)
+}
+
 test "a relay that turns the picture over gets a caution, in the drawing too" with scenarios {
   input = along_x(none, `
     "mirrors": [
