@@ -125,20 +125,22 @@ fn widest_clear(traced: Trace) -> F64? {
   clear
 }
 
-test "every real ray of a clear beam is reflected by the first curved mirror" (seed: u64) {
+test "every real ray of a clear beam is reflected once by the first curved mirror" (seed: u64) {
   var rng = random.new(seed)
-  flats = mirrors_for(List.filled_by(rng.below(2), _ => fold(0.3, 1.0, -0.6)))
-  curved = any_curved_mirror(edit rng, real_ray(entering().position, flats))
-  width = widest_clear(path.follow(entering(), flats + [curved])) else return
+  for _ in 0..10 {
+    flats = mirrors_for(List.filled_by(rng.below(2), _ => fold(0.3, 1.0, -0.6)))
+    curved = any_curved_mirror(edit rng, real_ray(entering().position, flats))
+    width = widest_clear(path.follow(entering(), flats + [curved])) else continue
 
-  // A spill that prints as 0.000 passes.
-  edge = width / 2.0 - 0.00051
-  if edge < 0.0 { return }
+    // A spill that prints as 0.000 passes.
+    edge = width / 2.0 - 0.00051
+    if edge < 0.0 { continue }
 
-  for share in [1.0, rng.float()] {
-    for degrees in 0..360 {
-      start = space.direction_from_degrees(F64(degrees)) * (edge * share)
-      expect fate_of(real_ray(vec3(0.0, start.x, start.y), flats), curved) == :reflected
+    for share in [1.0, rng.float()] {
+      for degrees in 0..360 {
+        start = space.direction_from_degrees(F64(degrees)) * (edge * share)
+        expect fate_of(real_ray(vec3(0.0, start.x, start.y), flats), curved) == :reflected
+      }
     }
   }
 }

@@ -85,7 +85,7 @@ pub fn real_ray(start: Vector, mirrors: [Mirror]) -> Ray {
   Ray { at, heading }
 }
 
-pub type Fate = reflected | missed | fell_into_hole | struck_back
+pub type Fate = reflected | missed | fell_into_hole | struck_back | struck_twice
 
 // Follows a real ray to a curved mirror, from far back along its line.
 pub fn fate_of(ray: Ray, curved: Mirror) -> Fate {
@@ -100,7 +100,13 @@ pub fn fate_of(ray: Ray, curved: Mirror) -> Fate {
   if is_on_cap(landed, curved, curved.hole_diameter) { return :fell_into_hole }
 
   normal = (middle - landed) / radius
-  if normal.dot(ray.heading) >= 0.0 { :struck_back } else { :reflected }
+  if normal.dot(ray.heading) >= 0.0 { return :struck_back }
+
+  // The reflected ray's line meets the sphere in one more place.
+  leaving = ray.heading - normal * (2.0 * ray.heading.dot(normal))
+  chord = 2.0 * (middle - landed).dot(leaving)
+  is_again = chord > 0.0 and is_on_cap(landed + leaving * chord, curved, curved.diameter)
+  if is_again { :struck_twice } else { :reflected }
 }
 
 // Whether a point of a mirror's sphere is in the part of this diameter around the mirror's center.
