@@ -14,7 +14,7 @@
 8. The clearance check never stops the trace, or changes a hit, the image or a focus.
 9. A trace that stopped early never gets a verdict on clearance.
 10. No hit is ever reported inside a hole.
-11. I'm never told `clear` if real rays miss the first curved mirror, fall into its hole or strike its back.
+11. I'm never told `clear` if real rays miss the first curved mirror, fall into its hole, strike its back or meet it twice.
 12. Saving a drawing never destroys a layout.
 
 ## Other rules
@@ -28,6 +28,7 @@
 - Coordinates and radii of curvature are within ±1e9 mm, and a mirror's diameter is from 0.001 to 1e9 mm, so that rounding and overflow stay out of the report. A radius of curvature is at least half the diameter in size.
 - An unknown field is refused, so that a misspelled one can't make a mirror flat. A `null` for one of the clearance check's fields is refused too, so that it can't turn the check off.
 - The printed margin defines a spill, so -0.0004 mm prints as 0.000 and passes.
+- A reflected ray that comes back to the very rim meets the mirror again, with the same allowance for rounding as a hit.
 - A double pass needs the very same numbers, the hole's included. So an azimuth of 180 and then -180 makes two mirrors, and each blocks the other's legs. Leaving out a field is the same as giving its default.
 - The entering frame is squared up before it's traced: `direction` is kept, and then `up` as nearly as it can be. `right` may be on either side. Mirrored is relative to the frame that entered.
 - A focus more than 1e9 mm away is at infinity. Two foci count as one if they're under 0.0005 mm or 1e-9 D apart, and that one is at infinity only if both are.

@@ -4,6 +4,7 @@ import ./gap
 import ./leg { Leg }
 import ./mirror { Mirror }
 import ./path { Hit, Trace }
+import ./rebound
 import ./solid { Obstacle, Solid }
 
 // What a layout adds to turn the check on.
@@ -71,23 +72,32 @@ pub fn check(traced: Trace, setup: Setup) -> Clearance? {
   Clearance { legs, rims, is_too_wide: followed.size <= mirrors.size }
 }
 
-// The margin is the outer rim's, unless the beam spills further into the hole.
 fn rim_at(arriving: Leg, hit: Hit) -> Rim {
-  // It passes just if the beam has a footprint, which spills neither over the outer rim nor into a
-  // hole.
+  // It passes just if the beam has a footprint, spills neither over the outer rim nor into a hole,
+  // and doesn't strike the mirror again.
   claim (result is :measured(_, margin) and margin > -0.0005)
     == (footprint.exists(hit)
       and footprint.margin(arriving, hit) > -0.0005
-      and (not (hit.mirror.hole_diameter > 0.0) or footprint.hole_margin(arriving, hit) > -0.0005))
+      and (not (hit.mirror.hole_diameter > 0.0) or footprint.hole_margin(arriving, hit) > -0.0005)
+      and not rebound.strikes_again(hit, arriving.section_at(arriving.length)))
 
   if not footprint.exists(hit) { return :too_oblique }
 
-  width = arriving.width_at(arriving.length)
+  margin = margin_at(arriving, hit)
+  if not is_spill(margin) and rebound.strikes_again(hit, arriving.section_at(arriving.length)) {
+    return :too_oblique
+  }
+
+  :measured(arriving.width_at(arriving.length), margin)
+}
+
+// It's the outer rim's, unless the beam spills further into the hole.
+fn margin_at(arriving: Leg, hit: Hit) -> F64 {
   outer = footprint.margin(arriving, hit)
-  if not hit.mirror.has_hole() { return :measured(width, outer) }
+  if not hit.mirror.has_hole() { return outer }
 
   inner = footprint.hole_margin(arriving, hit)
-  :measured(width, if not is_spill(inner) or outer <= inner { outer } else { inner })
+  if not is_spill(inner) or outer <= inner { outer } else { inner }
 }
 
 // They're in the order that settles a tie.

@@ -584,6 +584,28 @@ test "a beam whose edge strikes a bowl twice is too oblique, unless it's clipped
   expect_rim(diameter, bowl, rim, is_clear)
 }
 
+test "legs and rims after a rim that's too oblique are reported as usual" with scenarios {
+  input = along_x(
+    "42",
+    `
+      "mirrors": [
+        {"position": [100, 0, 0], "azimuth": 180, "elevation": 0,
+         "diameter": 50, "radius_of_curvature": 30},
+        {"position": [-20, 0, 0], "azimuth": 0, "elevation": 0, "diameter": 300}
+      ],
+      "exit_length": 0
+      `,
+  )
+  expect_check(input, 4, [
+    "Leg 1: gap -1.000 mm to mirror 2, blocked",
+    "Rim 1: too oblique",
+    "Leg 2: nothing to clear",
+    "Rim 2: beam 294.000 mm wide, margin 3.000 mm",
+    "Leg 3: gap -40.417 mm to mirror 1, blocked",
+    "Clearance:    fails",
+  ])
+}
+
 test "a relay that turns the picture over gets a caution, in the drawing too" with scenarios {
   input = along_x(none, `
     "mirrors": [

@@ -166,7 +166,7 @@ fn Mirror.first_contact(self, origin: Vector, forward: Direction) -> Contact? {
 
 // Returns how far rounding may have moved a ray, beside the mirror. It's about 45 times a float's
 // precision, which leaves room for a few earlier reflections.
-fn Mirror.slack(self, origin: Vector) -> F64 {
+pub fn Mirror.slack(self, origin: Vector) -> F64 {
   claim if is_in_reach(origin, @center, 0.0) and 0.0 <= @diameter <= 1e9 { 0.0 <= result <= 6e-5 }
 
   1e-14 * (origin.max_abs_component() + @center.max_abs_component() + @diameter)
@@ -174,7 +174,7 @@ fn Mirror.slack(self, origin: Vector) -> F64 {
 
 // Returns the straight distance from the center to the rim. The mirror is the part of its plane or
 // sphere that's no further off than that.
-fn Mirror.reach(self) -> F64 { (@diameter / 2.0).hypot(@sag(@diameter / 2.0)) }
+pub fn Mirror.reach(self) -> F64 { (@diameter / 2.0).hypot(@sag(@diameter / 2.0)) }
 
 // Going by way of the center only adds rounding.
 proof fn stays_on_ray(origin: Vector, center: Vector, forward: Direction, to_nearest: F64, t: F64) {
