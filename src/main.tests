@@ -548,11 +548,22 @@ test "a beam whose edge misses a convex mirror is clipped" with scenarios {
 }
 
 test "a hole's margin is measured in the plane of the hole's rim" with scenarios {
+  (diameter, rim, is_clear) = each(
+    ("6", "beam 6.000 mm wide, margin 3.316 mm", true),
+    ("12", "beam 12.000 mm wide, margin -0.600 mm, clipped", false),
+  )
   drilled = `
     {"position": [100, 0, 20], "azimuth": 180, "elevation": 40,
      "diameter": 80, "radius_of_curvature": 150, "hole_diameter": 40}
     `
-  expect_rim("12", drilled, "beam 12.000 mm wide, margin -0.600 mm, clipped", is_clear: false)
+  expect_rim(diameter, drilled, rim, is_clear)
+}
+
+test "a beam that touches a hole's edge has no margin" with scenarios {
+  drilled = `
+    {"position": [100, 10, 0], "azimuth": 180, "elevation": 0, "diameter": 100, "hole_diameter": 10}
+    `
+  expect_rim("10", drilled, "beam 10.000 mm wide, margin 0.000 mm", is_clear: true)
 }
 
 test "a beam that runs along a dome's rim plane is too oblique" with scenarios {
