@@ -81,6 +81,12 @@ fn rim_at(arriving: Leg, hit: Hit) -> Rim {
       and (not (hit.mirror.hole_diameter > 0.0) or footprint.hole_margin(arriving, hit) > -0.0005)
       and not rebound.strikes_again(hit, arriving.section_at(arriving.length)))
 
+  // The margin never promises more room than there is to either rim.
+  claim if result is :measured(_, margin) {
+    not (margin > footprint.margin(arriving, hit))
+      and not (hit.mirror.hole_diameter > 0.0 and margin > footprint.hole_margin(arriving, hit))
+  }
+
   if not footprint.exists(hit) { return :too_oblique }
 
   margin = margin_at(arriving, hit)

@@ -109,6 +109,23 @@ test "a beam is never clear if a real ray in it falls through the hole" (seed: u
   }
 }
 
+test "a mirror can slide by less than its margin, any way in its plane, unclipped" (seed: u64) {
+  var rng = random.new(seed)
+  drawn = any_curved_mirror(edit rng, real_ray(entering().position, []))
+  placed = if rng.below(2) == 0 { drawn } else { Mirror { ..drawn, curvature: 0.0 } }
+  setup = setup_with(between(edit rng, 0.0, 4.0))
+  found = check(path.follow(entering(), [placed]), setup) else return
+  [:measured(_, margin)] = found.rims else return
+  if margin <= 0.0 { return }
+
+  for _ in 0..30 {
+    way = placed.facing.cross(any_direction(edit rng)).normalize_or_zero()
+    slid = Mirror { ..placed, center: placed.center + way * (margin * 0.999) }
+    after = check(path.follow(entering(), [slid]), setup)
+    expect after is some(nudged) and (nudged.is_clear() or nudged.rims == [Rim.too_oblique])
+  }
+}
+
 // Returns the widest beam that's clear, or none if no beam is.
 fn widest_clear(traced: Trace) -> F64? {
   var clear: F64? = none, width = 16.0, step = 16.0
