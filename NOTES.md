@@ -1,7 +1,7 @@
 # Notes
 
 ## Open questions about the spec
-- **Should a rim's margin count the hole's rim too?** The ticket for holes leaves the margin alone, but a beam that's partly lost down the hole of the mirror that reflects it would then be `clear`, against rule 7. So just where the beam spills into the hole, that rim is `clipped`, with the worse of the two margins. Otherwise the margin is still the outer rim's, even if the hole is nearer, so it gives no warning of a near spill.
+None.
 
 ## Rules that must always hold
 1. The image is reported mirrored exactly when the number of reflections is odd.

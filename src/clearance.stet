@@ -89,21 +89,18 @@ fn rim_at(arriving: Leg, hit: Hit) -> Rim {
 
   if not footprint.exists(hit) { return :too_oblique }
 
-  margin = margin_at(arriving, hit)
+  outer = footprint.margin(arriving, hit)
+  margin = if hit.mirror.has_hole() {
+    min(outer, footprint.hole_margin(arriving, hit))
+  } else {
+    outer
+  }
+
   if not is_spill(margin) and rebound.strikes_again(hit, arriving.section_at(arriving.length)) {
     return :too_oblique
   }
 
   :measured(arriving.width_at(arriving.length), margin)
-}
-
-// It's the outer rim's, unless the beam spills further into the hole.
-fn margin_at(arriving: Leg, hit: Hit) -> F64 {
-  outer = footprint.margin(arriving, hit)
-  if not hit.mirror.has_hole() { return outer }
-
-  inner = footprint.hole_margin(arriving, hit)
-  if not is_spill(inner) or outer <= inner { outer } else { inner }
 }
 
 // They're in the order that settles a tie.

@@ -78,13 +78,13 @@ test "a mirror that's passed twice doesn't block its own legs" {
   expect not checked(path.follow(entering(), [first, back, other]), setup_with(2.0)).is_clear()
 }
 
-test "a hole changes a rim's margin only if the beam spills into it, and it's the worse spill" {
+test "a drilled mirror's margin is the lesser of the outer rim's and the hole's" {
   // The beam lands 6 mm from the axis, and 6.7 mm from the outer rim.
   square = Mirror { ..mirrors_for([fold(-1.0, 0.0, 0.0)])[0], center: vec3(100.0, 6.0, 0.0) }
   (width, hole_diameter, margin, is_clear) = each(
-    (0.0, 12.0, 6.7, true),
-    (4.0, 7.0, 4.7, true),
-    (4.0, 8.0008, 4.7, true),
+    (0.0, 12.0, 0.0, true),
+    (4.0, 7.0, 0.5, true),
+    (4.0, 8.0008, -0.0004, true),
     (4.0, 8.0012, -0.0006, false),
     (13.0, 1.0, -0.5, false),
     (16.0, 1.0, -1.3, false),
@@ -93,6 +93,13 @@ test "a hole changes a rim's margin only if the beam spills into it, and it's th
   found = checked(path.follow(entering(), [Mirror { ..square, hole_diameter }]), setup_with(width))
   expect found.rims is [:measured(_, measured)] and measured.is_near(margin, 1e-9)
   expect found.is_clear() == is_clear
+}
+
+test "a drilled mirror's margin is the outer rim's, if that's nearer" {
+  square = Mirror { ..mirrors_for([fold(-1.0, 0.0, 0.0)])[0], center: vec3(100.0, 9.0, 0.0) }
+  found =
+    checked(path.follow(entering(), [Mirror { ..square, hole_diameter: 2.0 }]), setup_with(4.0))
+  expect found.rims is [:measured(_, margin)] and margin.is_near(1.7, 1e-9)
 }
 
 test "a beam is never clear if a real ray in it falls through the hole" (seed: u64) {

@@ -63,5 +63,5 @@ for index, (here, after) in enumerate(zip(corners, corners[1:])):
         "diameter": 2 * aside + 10, "hole_diameter": 2 * aside - 5,
     })
 
-run(rings, boxes, 4, ["Rim 1000: beam 4.000 mm wide, margin 3.000 mm", "Clearance:    fails"])
+run(rings, boxes, 4, ["Rim 1000: beam 4.000 mm wide, margin 0.500 mm", "Clearance:    fails"])
 PY
