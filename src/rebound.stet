@@ -13,11 +13,10 @@ import ./path { Hit }
 pub fn strikes_again(hit: Hit, section: (Vector, Vector)) -> Bool {
   if hit.mirror.curvature <= 0.0 { return false }
 
-  (a, b) = section
-  least = least_around(turn => overshoot(hit, a * turn.x + b * turn.y))
-
   // The rim counts as a hit, as it does for the trace.
-  not (least > hit.mirror.slack(hit.arriving.position))
+  slack = hit.mirror.slack(hit.arriving.position)
+  (a, b) = section
+  not stays_above(slack, turn => overshoot(hit, a * turn.x + b * turn.y))
 }
 
 // Reflects the ray at this offset from the central one, and follows it until it meets the mirror's
@@ -47,12 +46,17 @@ fn overshoot(hit: Hit, offset: Vector) -> F64 {
 // The overshoot has only a few dips around a beam's edge, so each one spans several of these.
 const samples = 72
 
-// Returns the least value around the unit circle. It closes in on every dip among the samples,
-// since the deepest one may have its bottom between two of them.
-fn least_around(value_at: fn(Vec2<F64>) -> F64) -> F64 {
+// Whether a value is above the floor all around the unit circle. It closes in on every dip among
+// the samples, since the deepest one may have its bottom between two of them.
+fn stays_above(floor: F64, value_at: fn(Vec2<F64>) -> F64) -> Bool {
   spacing = tau / F64(samples)
   values = List.filled_by(samples, at => value_at(space.direction(F64(at) * spacing)))
-  var least = F64.infinity()
+  lowest = values.min() else panic("there are samples")
+  highest = values.max() else panic("there are samples")
+
+  // No dip hides as much as the samples' whole range. This saves closing in on mere rounding.
+  if lowest - floor > highest - lowest { return true }
+
   for at, value in values {
     if values[(at + 1) % samples] < value or values[(at + samples - 1) % samples] < value {
       continue
@@ -70,8 +74,8 @@ fn least_around(value_at: fn(Vec2<F64>) -> F64) -> F64 {
       }
     }
 
-    least = min(least, bottom)
+    if not (bottom > floor) { return false }
   }
 
-  least
+  true
 }
