@@ -125,13 +125,13 @@ test "on a curved mirror, the hole's margin is that of the beam's innermost ray"
 }
 
 test "far from the origin, a grazing beam's footprint stays on its hit on a flat mirror" {
-  facing = toward(-1.0 - 1e-8, 1.0, 0.0)
+  facing = toward(-3.0 - 3e-8, 1.0, 0.0)
   start = Beam {
     position: vec3(1e8, 1e8, 0.0),
-    frame: Frame.squared(toward(1.0, 1.0, 0.0), toward(0.0, 0.0, 1.0), is_right_handed: true),
+    frame: Frame.squared(toward(1.0, 3.0, 0.0), toward(0.0, 0.0, 1.0), is_right_handed: true),
   }
 
-  center = vec3(1e8 + 100.0, 1e8 + 100.0 + each(1e-8, 3e-8, 5e-8), 0.0)
+  center = vec3(1e8 + 100.0, 1e8 + 300.0 + each(3e-8, 6e-8, 9e-8), 0.0)
   grazed = Mirror { center, facing, diameter: 100.0, curvature: 0.0 }
   traced = path.follow(start, [grazed])
   off_center = grazed.off_center(traced.hits[0].contact.point)
