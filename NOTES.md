@@ -1,7 +1,7 @@
 # Notes
 
 ## Open questions about the spec
-None.
+- **Should a beam fail if it starts partly behind its mirror?** A 10 mm beam that starts 2 mm before a mirror at 45° has one edge behind that mirror, and is `clear`. The ticket's margins and its two cases of `too oblique` go by the rays' lines, and no source could be built there. So rule 11 takes the rays as arriving from far back.
 
 ## Rules that must always hold
 1. The image is reported mirrored exactly when the number of reflections is odd.
