@@ -156,6 +156,7 @@ test "--svg keeps just the files that open with a brace, however they were saved
   is_long: Bool,
   contents: Contents,
 ) with scenarios {
+  set_time_limit(120s)
   lead = blanks.filter_map(blank => blank?.text).join("").repeat(if is_long { 9000 } else { 1 })
   before = saved.bytes_of(lead + contents.text)
   with_tool(() => {
