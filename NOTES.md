@@ -1,34 +1,24 @@
 # Notes
 
-## Open questions about the spec
-- **Should a beam fail if it starts partly behind its mirror?** A 10 mm beam that starts 2 mm before a mirror at 45° has one edge behind that mirror, and is `clear`. The ticket's margins and its two cases of `too oblique` go by the rays' lines, and no source could be built there. So rule 11 takes the rays as arriving from far back.
-
 ## Rules that must always hold
 1. The image is reported mirrored exactly when the number of reflections is odd.
-2. Mirrors are hit in the order that they're listed. The first one that the ray misses stops the trace, and I'm told its index.
+2. Mirrors are hit in the order that they're listed, so only the next one can be hit. The first one that the ray misses stops the trace, and I'm told its index.
 3. After every reflection, the carried frame is perpendicular and of unit length to within 1e-12.
 4. The rotation that I read is above -180 and at most 180 degrees.
 5. The rotation and the line foci are the ones that real rays beside the central one would show, apart from the turning over at a focus. After a curved mirror at an angle, the rotation is only the carried frame's. So whenever any mirror is curved, the rotation comes with a caution.
-6. A trace that stopped early never gives me a rotation or an astigmatism as if it had finished.
-7. I'm never told `clear` when the beam, as README.md describes it, touches a thing anywhere along a leg or spills over a rim, a hole's included.
+6. A trace that stopped early never gives me a rotation, an astigmatism or a verdict on clearance.
+7. I'm never told `clear` when the beam, as README.md describes it, touches a thing anywhere along a leg or spills over a rim, a hole's included. Nor am I if real rays, arriving from far back, miss the first curved mirror, fall into its hole, strike its back or meet it twice.
 8. The clearance check never stops the trace, or changes a hit, the image or a focus.
-9. A trace that stopped early never gets a verdict on clearance.
-10. No hit is ever reported inside a hole.
-11. I'm never told `clear` if real rays miss the first curved mirror, fall into its hole, strike its back or meet it twice.
-12. Saving a drawing never destroys a layout.
+9. No hit is ever reported inside a hole.
+10. Saving a drawing never destroys a layout.
 
 ## Other rules
 - Mirrors are round. Mirrors, obstacles, legs and rims count from 1, in the report, the drawing and error messages.
-- A viewer who looks within 1° of the entering up, or of its opposite, gets there by tipping their head back or forward from the entering beam.
-- Only the next mirror in the list can be hit. Another one that's in the way never stops the trace, and only the clearance check reports it.
-- A mirror is missed if the ray passes outside its rim, strikes its back first, or meets it edge on (within 1e-9 radians). It's also missed if it's less than 1e-6 mm ahead, so a beam can't start on its first mirror. The rim itself counts as a hit.
-- A ray that would first meet its mirror inside the hole, from either side, misses it, even if it would go on to strike the far wall of a bowl. The hole's rim counts as a hit.
-- To allow for rounding, the rim reaches further by 1e-14 of the size of the leg's coordinates, and a ray that cuts a curved mirror no deeper than that is edge on. A hole's rim reaches inward as far, but never by more than a thousandth of its radius, so even the smallest hole stays open.
-- How far a ray passes outside a rim is measured in the rim's plane, from where the ray's line crosses it. For a steeply tilted mirror, that's much more than the ray's nearest approach.
+- A mirror is missed if the ray passes outside its rim, strikes its back first, or meets it edge on (within 1e-9 radians). It's also missed if it's less than 1e-6 mm ahead, so a beam can't start on its first mirror. A ray through the hole misses even if it would go on to strike the far wall of a bowl.
+- A ray on a rim counts as a hit, and so does a reflected ray that comes back to it. To allow for rounding, the rim reaches further by 1e-14 of the size of the leg's coordinates, and a ray that cuts a curved mirror no deeper than that is edge on. A hole's rim reaches inward as far, but never by more than a thousandth of its radius, so even the smallest hole stays open.
+- How far a ray passes outside a rim is measured in the rim's plane, from where the ray's line crosses it. For a steeply tilted mirror, that's much more than the ray's nearest approach. A very near miss can read 0.000 mm.
 - Coordinates and radii of curvature are within ±1e9 mm, and a mirror's diameter is from 0.001 to 1e9 mm, so that rounding and overflow stay out of the report. A radius of curvature is at least half the diameter in size.
 - An unknown field is refused, so that a misspelled one can't make a mirror flat. A `null` for one of the clearance check's fields is refused too, so that it can't turn the check off.
-- The printed margin defines a spill, so -0.0004 mm prints as 0.000 and passes.
-- A reflected ray that comes back to the very rim meets the mirror again, with the same allowance for rounding as a hit.
 - A double pass needs the very same numbers, the hole's included. So an azimuth of 180 and then -180 makes two mirrors, and each blocks the other's legs. Leaving out a field is the same as giving its default.
 - The entering frame is squared up before it's traced: `direction` is kept, and then `up` as nearly as it can be. `right` may be on either side. Mirrored is relative to the frame that entered.
 - A focus more than 1e9 mm away is at infinity. Two foci count as one if they're under 0.0005 mm or 1e-9 D apart, and that one is at infinity only if both are.
