@@ -172,8 +172,9 @@ test "--svg keeps just the files that open with a brace, however they were saved
 }
 
 test "a drawing that can't be saved is an error" with scenarios {
+  (arguments, input) = each(("periscope.json --svg x/out.svg", ""), ("--svg x/out.svg", periscope))
   with_tool(() => {
-    expect run_command("periscope.json --svg x/out.svg") == CommandResult {
+    expect run_command(arguments, input: input) == CommandResult {
       exit_code: 3,
       stderr: "periscope: \"x/out.svg\": no such file or folder\n",
     }
@@ -646,6 +647,100 @@ test "a relay that turns the picture over gets a caution, in the drawing too" wi
   with_tool(() => {
     expect run_command("--svg out.svg", input: input) == CommandResult { stdout }
     expect read_file("out.svg")?.contains(">Caution: ") == true
+  })
+}
+
+test "a beam that starts partly behind its mirror is clear, as if from far back" with scenarios {
+  near = `{"position": [2, 0, 0], "azimuth": 135, "elevation": 0}`
+  expect_rim("10", near, "beam 10.000 mm wide, margin 5.629 mm", is_clear: true)
+}
+
+test "a beam that's aimed at a wall past its exit length is clear" with scenarios {
+  wall = `"obstacles": [{"min": [100, 110, 70], "max": [200, 120, 170]}]`
+  expect_check(periscope.replace(`"mirrors"`, wall + `, "mirrors"`), 0, [
+    "Leg 1: gap 103.838 mm to mirror 2",
+    "Rim 1: beam 0.000 mm wide, margin 25.000 mm",
+    "Leg 2: gap 110.000 mm to obstacle 1",
+    "Rim 2: beam 0.000 mm wide, margin 25.000 mm",
+    "Leg 3: gap 10.000 mm to obstacle 1",
+    "Clearance:    clear",
+  ])
+}
+
+test "a mirror that's listed again with other numbers isn't a double pass" with scenarios {
+  input = along_x(
+    "4",
+    `
+      "mirrors": [
+        {"position": [100, 0, 0], "azimuth": 180, "elevation": 45},
+        {"position": [100, 0, 60], "azimuth": 0, "elevation": -90},
+        {"position": [100, 0, 0], "azimuth": -180, "elevation": 45}
+      ]
+      `,
+  )
+  expect_check(input, 4, [
+    "Leg 1: gap -2.000 mm to mirror 3, blocked",
+    "Rim 1: beam 4.000 mm wide, margin 9.872 mm",
+    "Leg 2: gap -2.000 mm to mirror 3, blocked",
+    "Rim 2: beam 4.000 mm wide, margin 10.700 mm",
+    "Leg 3: gap -2.000 mm to mirror 1, blocked",
+    "Rim 3: beam 4.000 mm wide, margin 9.872 mm",
+    "Leg 4: gap -2.000 mm to mirror 1, blocked",
+    "Clearance:    fails",
+  ])
+}
+
+test "a dome spreads a beam until its last leg is too wide" with scenarios {
+  input = along_x(
+    "20",
+    `
+      "mirrors": [
+        {"position": [100, 0, 0], "azimuth": 180, "elevation": 0, "radius_of_curvature": -20}
+      ],
+      "exit_length": 1e9
+      `,
+  )
+  expect_check(input, 4, [
+    "Leg 1: nothing to clear",
+    "Rim 1: beam 20.000 mm wide, margin 2.700 mm",
+    "Leg 2: too wide",
+    "Clearance:    fails",
+  ])
+}
+
+test "a box ties with a rod that's nearer by less than is printed" with scenarios {
+  input = along_x(
+    "2",
+    `
+      "mirrors": [],
+      "obstacles": [
+        {"min": [10, 5.0004, -5], "max": [20, 9, 5]},
+        {"from": [50, -5.9996, -9], "to": [50, -5.9996, 9], "diameter": 2}
+      ]
+      `,
+  )
+  expect_check(input, 0, ["Leg 1: gap 4.000 mm to obstacle 1", "Clearance:    clear"])
+}
+
+test "a left-handed beam that's turned by almost -180° reads 180°, unmirrored" with scenarios {
+  input = periscope.replace("[0, -1, 0]", "[0, 1, 0]").replace("90", "-179.9999")
+  stdout = """
+    {first_hit}
+    Mirror 2: hit at (150.000, 0.000, 120.000), 0.000 mm off center, incidence 45.000°
+
+    Reflections:  2
+    Direction:    (-1.000000, -0.000002, 0.000000)
+    Image up:     (0.000000, -0.000002, -1.000000)
+    Image right:  (-0.000002, 1.000000, -0.000002)
+    Viewer's up:  (0.000000, 0.000000, 1.000000)
+    Mirrored:     no
+    Rotation:     180.000° clockwise, looking along the beam
+    Astigmatism:  none
+    Focus:        at infinity
+
+    """
+  with_tool(() => {
+    expect run_command("", input: input) == CommandResult { stdout }
   })
 }
 
