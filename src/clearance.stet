@@ -44,6 +44,27 @@ pub fn Clearance.is_clear(self) -> Bool {
     and @rims.all(rim => rim.passes())
 }
 
+// Whether the layout asked for the check, and what it found.
+pub type Outcome =
+  | not_asked
+  | stopped_early(Setup)  // A beam that missed a mirror isn't checked.
+  | checked(Setup, Clearance)
+
+pub fn Outcome.of(traced: Trace, take asked: Setup?) -> Outcome {
+  claim (result is :not_asked) == (asked is none)
+  claim (result is :checked(_, _)) == (asked is not none and traced.stop is none)
+
+  setup = asked else return :not_asked
+  if check(traced, setup) is some(found) { :checked(setup, found) } else { :stopped_early(setup) }
+}
+
+pub fn Outcome.setup(self) -> read Setup? {
+  match self {
+    :not_asked => none
+    :stopped_early(setup) | :checked(setup, _) => setup
+  }
+}
+
 // Returns none if the beam didn't get through.
 pub fn check(traced: Trace, setup: Setup) -> Clearance? {
   claim (result is none) == (traced.stop is not none)

@@ -1,4 +1,5 @@
 // Values and comparisons that several modules' tests share.
+import markup
 import random { Rng }
 import vectors { Vec2, vec2, vec3 }
 import extra/space
@@ -156,6 +157,8 @@ pub fn rod(from: [F64; 3], to: [F64; 3], diameter: F64) -> Obstacle {
 }
 
 fn vector_of(parts: [F64; 3]) -> Vector { vec3(parts[0], parts[1], parts[2]) }
+
+pub fn text_of(shapes: [Html]) -> Text { shapes.map(shape => shape.xml()).join("") }
 
 // Reads back the points of each line or polygon in a drawing that has just this class.
 pub fn shapes_in(drawing: Str, class: Str) -> List<List<Vec2<F64>>> {

@@ -2,7 +2,7 @@
 import cli
 import io
 import system
-import ./clearance
+import ./clearance { Outcome }
 import ./layout
 import ./overwrite
 import ./path
@@ -45,19 +45,19 @@ fn run(options: Options) -> Exit {
   source = read_source(options.layout)
   given = layout.parse(source) catch e { fail Failure { exit: :bad_input, message: e.message } }
   traced = path.follow(given.beam, given.mirrors)
-  checked = if given.setup is some(setup) { clearance.check(traced, setup) } else { none }
+  outcome = Outcome.of(traced, take given.setup)
   if options.svg is some(file) {
-    save_drawing(file, sheet.draw(traced, given.mirrors, given.setup, checked)) catch io.Error(e) {
+    save_drawing(file, sheet.draw(traced, given.mirrors, outcome)) catch io.Error(e) {
       fail Failure { exit: :write_failed, message: "{e}" }
     }
   }
 
-  io.with_stdout(add => add(report.text(traced, checked))) catch e {
+  io.with_stdout(add => add(report.text(traced, outcome))) catch e {
     fail Failure { exit: :write_failed, message: "the report is incomplete: {e}" }
   }
 
   if traced.stop is not none { return :missed }
-  if checked is some(found) and not found.is_clear() { :not_clear } else { :got_through }
+  if outcome is :checked(_, found) and not found.is_clear() { :not_clear } else { :got_through }
 }
 
 fn main() -> u8 {

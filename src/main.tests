@@ -820,10 +820,11 @@ test "extreme layouts give finite gaps and margins, and a verdict just if they g
     input = along_x(check.diameter.text, "\"mirrors\": [{listed}], {fields}")
     given = layout.parse(input)
     traced = path.follow(given.beam, given.mirrors)
-    checked = clearance.check(traced, given.setup else panic("the check is on"))
-    output = (
-      report.text(traced, checked) + sheet.draw(traced, given.mirrors, given.setup, checked)
-    ).replace("at infinity", "")
+    outcome = Outcome.of(traced, given.setup)
+    output = (report.text(traced, outcome) + sheet.draw(traced, given.mirrors, outcome)).replace(
+      "at infinity",
+      "",
+    )
     expect not output.lower_ascii().contains("nan") and not output.lower_ascii().contains("inf")
     expect output.count("Clearance:") == if traced.stop is none { 2 } else { 0 }
   }

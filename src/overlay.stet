@@ -3,12 +3,12 @@ part of views
 
 // The largest go first, so that they don't hide the rest.
 fn Scene.obstacle_shapes(self, view: View) -> List<Html> {
-  if @obstacles.is_empty() { return [] }
+  if @obstacles().is_empty() { return [] }
 
-  outlines = @obstacles
+  outlines = @obstacles()
     .sorted_by(obstacle => -view.flatten(obstacle.bounds().size()).length())
     .map(obstacle => svg.polygon("obstacle", @obstacle_outline(view, obstacle)))
-  specks = @obstacles.filter_map(obstacle => @speck(view, obstacle.bounds()))
+  specks = @obstacles().filter_map(obstacle => @speck(view, obstacle.bounds()))
   [svg.group("obstacles", vec2(0.0, 0.0), outlines + specks)]
 }
 
@@ -43,8 +43,8 @@ fn heading_of(offset: Point) -> Point { offset.normalize() else vec2(0.0, -1.0) 
 
 // Returns places around an obstacle, starting away from the middle, where there's most room.
 fn Scene.obstacle_label_choices(self, view: View, at: Int) -> List<Label> {
-  outward = heading_of(view.flatten(@obstacles[at].bounds().center() - @center))
-  labels_around("O{at + 1}", @obstacle_outline(view, @obstacles[at]), outward)
+  outward = heading_of(view.flatten(@obstacles()[at].bounds().center() - @center))
+  labels_around("O{at + 1}", @obstacle_outline(view, @obstacles()[at]), outward)
 }
 
 // The shapes are opaque and their group isn't, so that they don't darken where they overlap.

@@ -1,13 +1,13 @@
 // Puts a trace into words.
 import extra/space
-import ./clearance { Clearance, Nearest, Rim }
+import ./clearance { Clearance, Nearest, Outcome, Rim }
 import ./focus { FocalLengths, Focus, LineFocus }
 import ./frame { Frame, Vector }
 import ./image { Image }
 import ./mirror { Miss }
 import ./path { Hit, Stop, Trace }
 
-pub fn text(traced: Trace, checked: Clearance? = none) -> Text {
+pub fn text(traced: Trace, outcome: Outcome = :not_asked) -> Text {
   var lines = List<Text>()
   for at, hit in traced.hits {
     lines.push(hit_line(at + 1, hit))
@@ -29,7 +29,7 @@ pub fn text(traced: Trace, checked: Clearance? = none) -> Text {
     lines.append(focus_lines(found, seen.viewer))
   }
 
-  if checked is some(cleared) { lines.append(clearance_lines(cleared)) }
+  if outcome is :checked(_, cleared) { lines.append(clearance_lines(cleared)) }
 
   lines.join("\n") + "\n"
 }

@@ -77,7 +77,7 @@ test "a layout with no mirrors has no blank line above its image" {
 
 fn checked_text(folds: [Fold], setup: Setup) -> Text {
   traced = trace_of(folds)
-  text(traced, clearance.check(traced, setup))
+  text(traced, Outcome.of(traced, setup))
 }
 
 test "the check only adds to the report, and ends it with the verdict" (seed: u64) {

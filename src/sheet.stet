@@ -2,7 +2,7 @@
 // spare corner.
 import markup
 import vectors { vec2 }
-import ./clearance { Clearance, Setup }
+import ./clearance { Outcome }
 import ./mirror { Mirror }
 import ./path { Trace }
 import ./summary
@@ -17,21 +17,13 @@ table cell_of(view: View) -> Point {
   :side  => vec2(1.0, 1.0)
 }
 
-pub fn draw(
-  traced: Trace,
-  mirrors: [Mirror],
-  setup: Setup? = none,
-  checked: Clearance? = none,
-) -> Text {
-  scene = Scene.new(traced, mirrors, setup)
-  panels = View.all.map(view => panel(view.title, cell_of(view), scene.draw(view, checked)))
-  summary_panel = panel(
-    "Image, looking along the beam",
-    vec2(1.0, 0.0),
-    summary.draw(traced, setup is not none, checked),
-  )
+pub fn draw(traced: Trace, mirrors: [Mirror], outcome: Outcome = :not_asked) -> Text {
+  scene = Scene.new(traced, mirrors, outcome)
+  panels = View.all.map(view => panel(view.title, cell_of(view), scene.draw(view)))
+  summary_panel =
+    panel("Image, looking along the beam", vec2(1.0, 0.0), summary.draw(traced, outcome))
   var styles = List<Html>()
-  if setup is not none { styles.push(svg.overlay_style) }
+  if outcome is not :not_asked { styles.push(svg.overlay_style) }
   if mirrors.any(drawn => drawn.has_hole()) { styles.push(svg.holes_style) }
   svg.document(corner_of(vec2(2.0, 2.0)), styles + panels + [summary_panel])
 }

@@ -1,7 +1,7 @@
 import random
 import vectors { vec3 }
 import ./frame
-import ./helpers { any_folds, entering, fold, is_near, mirrors_for, real_ray }
+import ./helpers { any_folds, entering, fold, is_near, mirrors_for, real_ray, text_of }
 import ./report
 
 test "each view is under its own title, with the top above the front and the side beside it" {
@@ -17,7 +17,7 @@ test "each view is under its own title, with the top above the front and the sid
       .first_where(text => text.contains(">{title}<"))
     else panic("it has a panel")
 
-  shapes = Scene.new(traced, mirrors).draw(view).map(shape => shape.xml()).join("")
+  shapes = text_of(Scene.new(traced, mirrors).draw(view))
   expect panel_text.starts_with("transform='translate({corner})'") and panel_text.contains(shapes)
 }
 

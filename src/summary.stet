@@ -2,7 +2,7 @@
 import markup
 import vectors { vec2 }
 import extra/space
-import ./clearance { Clearance }
+import ./clearance { Outcome }
 import ./focus
 import ./image { Image }
 import ./path { Trace }
@@ -39,11 +39,10 @@ fn Pose.apply(self, point: Point) -> Point {
   flipped.rotate(space.direction_from_degrees(@degrees))
 }
 
-pub fn draw(traced: Trace, has_overlay: Bool = false, checked: Clearance? = none) -> List<Html> {
+pub fn draw(traced: Trace, outcome: Outcome = :not_asked) -> List<Html> {
   // A layout may have its right on the viewer's left, and then that arrow starts out there.
   side = if traced.entering.frame.is_right_handed() { 1.0 } else { -1.0 }
-  var shapes = [field("Entering", 135.0, Pose {}, side)] + legend()
-  if has_overlay { shapes.append(overlay_legend(checked is not none)) }
+  var shapes = [field("Entering", 135.0, Pose {}, side)] + legend() + overlay_legend(outcome)
 
   if traced.stop is some(stop) {
     shapes.push(svg.text("centered", vec2(365.0, 139.0), "No image"))
@@ -58,7 +57,7 @@ pub fn draw(traced: Trace, has_overlay: Bool = false, checked: Clearance? = none
     shapes.append(verdict(headline(seen), "Astigmatism: {report.astigmatism_text(found)}"))
   }
 
-  if checked is some(found) {
+  if outcome is :checked(_, found) {
     word = report.verdict_text(found)
     shapes.push(svg.text("verdict centered {word}", vec2(middle, 330.0), "Clearance: {word}"))
   }
@@ -99,32 +98,33 @@ fn verdict(main_line: Str, detail: Str) -> List<Html> {
 }
 
 fn legend() -> List<Html> {
-  swatch = vec2(20.0, 10.0)
   [
     legend_entry(30.0, "beam", svg.arrow("beam", vec2(0.0, 5.0), vec2(20.0, 5.0))),
     legend_entry(112.0, "up", svg.arrow("up", vec2(0.0, 5.0), vec2(20.0, 5.0))),
     legend_entry(178.0, "right", svg.arrow("right", vec2(0.0, 5.0), vec2(20.0, 5.0))),
-    legend_entry(256.0, "mirror's face", svg.rectangle("face", vec2(0.0, 0.0), swatch)),
-    legend_entry(376.0, "mirror's back", svg.rectangle("backing", vec2(0.0, 0.0), swatch)),
+    legend_entry(256.0, "mirror's face", swatch("face")),
+    legend_entry(376.0, "mirror's back", swatch("backing")),
   ]
 }
 
-// After a miss nothing is checked, so nothing could be marked.
-fn overlay_legend(is_checked: Bool) -> List<Html> {
-  [
-    (30.0, "width", "widths"),
-    (112.0, "obstacle", "obstacles obstacle"),
-    (256.0, "blocked, clipped or too wide", "fault"),
-  ].first_items(if is_checked { 3 } else { 2 })
-    .map(((x, name, class)) => {
-      legend_entry(
-        x,
-        name,
-        svg.rectangle(class, vec2(0.0, 0.0), vec2(20.0, 10.0)),
-        panel_size.y - 15.0,
-      )
-    })
+fn overlay_legend(outcome: Outcome) -> List<Html> {
+  match outcome {
+    :not_asked => []
+    :stopped_early(_) => setup_legend()  // Nothing was checked, so nothing could be marked.
+    :checked(_, _) =>
+      setup_legend() + [overlay_entry(256.0, "blocked, clipped or too wide", "fault")]
+  }
 }
+
+fn setup_legend() -> List<Html> {
+  [overlay_entry(30.0, "width", "widths"), overlay_entry(112.0, "obstacle", "obstacles obstacle")]
+}
+
+fn overlay_entry(x: F64, name: Str, class: Str) -> Html {
+  legend_entry(x, name, swatch(class), panel_size.y - 15.0)
+}
+
+fn swatch(class: Str) -> Html { svg.rectangle(class, vec2(0.0, 0.0), vec2(20.0, 10.0)) }
 
 fn legend_entry(x: F64, name: Str, sample: Html, y: F64 = panel_size.y - 30.0) -> Html {
   svg.group("legend", vec2(x, y), [sample, svg.text("name", vec2(26.0, 9.0), name)])

@@ -1,8 +1,10 @@
-import ./helpers { Fold, Heading, along_x, entering, fold, mirrors_for, shapes_in, trace_of }
+import ./helpers {
+  Fold, Heading, along_x, entering, fold, mirrors_for, setup_with, shapes_in, text_of, trace_of,
+}
 import ./frame { Frame }
 import ./path { Beam }
 
-fn drawn(traced: Trace) -> Text { draw(traced).map(shape => shape.xml()).join("") }
+fn drawn(traced: Trace) -> Text { text_of(draw(traced)) }
 
 test "the letter's top and arms point where the carried frame does" (headings: List<Heading>) {
   traced = trace_of(headings.map(heading => Fold { to: heading.direction() }))
@@ -47,4 +49,17 @@ test "after a miss, no image is drawn" {
   stopped = drawn(path.follow(entering(), mirrors.reversed()))
   expect stopped.contains(">Stopped at mirror 1<") and stopped.count("letter") == 1
   expect not stopped.contains("rotated") and not stopped.contains("Astigmatism")
+}
+
+test "the legend has the check's entries if it was asked for, and the faults' if it ran" {
+  (traced, setup) = (trace_of([]), setup_with(1.0))
+  (outcome, expected) = each(
+    (Outcome.not_asked, [false, false, false]),
+    (Outcome.stopped_early(setup), [true, true, false]),
+    (Outcome.of(traced, setup), [true, true, true]),
+  )
+  drawing = text_of(draw(traced, outcome))
+  for at, name in ["width", "obstacle", "blocked, clipped or too wide"] {
+    expect drawing.contains(">{name}<") == expected[at]
+  }
 }

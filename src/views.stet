@@ -4,7 +4,7 @@ part overlay
 import markup
 import vectors { vec2, vec3 }
 import extra/space
-import ./clearance { Clearance, Setup }
+import ./clearance { Clearance, Outcome }
 import ./frame { Vector }
 import ./leg { Leg }
 import ./mirror { Mirror }
@@ -40,14 +40,16 @@ fn View.toward_reader(self) -> Vector {
 pub type Scene {
   traced: Trace,
   mirrors: [Mirror],
-  obstacles: List<Obstacle>,
+  outcome: Outcome,
   legs: List<Leg>,  // Those that have a width to show.
   end: Vector,
   center: Vector,
   pixels_per_mm: F64,
 }
 
-pub fn Scene.new(traced: Trace, mirrors: [Mirror], setup: Setup? = none) -> Scene {
+pub fn Scene.new(traced: Trace, mirrors: [Mirror], outcome: Outcome = :not_asked) -> Scene {
+  from mirrors
+
   var bounds = space.Bounds.from_points([traced.entering.position])
   for each_mirror in mirrors {
     // A curved face and its backing lie between the rim and a copy of it around the center.
@@ -57,16 +59,16 @@ pub fn Scene.new(traced: Trace, mirrors: [Mirror], setup: Setup? = none) -> Scen
     }
   }
 
-  last_length = last_leg(traced, mirrors, setup, bounds)
+  last_length = last_leg(traced, mirrors, outcome, bounds)
   end = traced.leaving.position + traced.leaving.frame.forward * last_length
   bounds = bounds.expand_to_point(end)
 
-  obstacles = setup?.obstacles else []
-  for obstacle in obstacles { bounds = bounds.union(obstacle.bounds()) }
-
-  diameter = setup?.beam_diameter else 0.0
-  legs: List<Leg> = if diameter == 0.0 { [] } else { leg.follow(traced, diameter, last_length) }
-  for run in legs { bounds = bounds.union(run.bounds()) }
+  var legs = List<Leg>()
+  if outcome.setup() is some(setup) {
+    for obstacle in setup.obstacles { bounds = bounds.union(obstacle.bounds()) }
+    if setup.beam_diameter != 0.0 { legs = leg.follow(traced, setup.beam_diameter, last_length) }
+    for run in legs { bounds = bounds.union(run.bounds()) }
+  }
 
   room = panel_size - vec2(margin, margin) * 2.0
   var mm_per_pixel = least_mm_per_pixel
@@ -77,7 +79,7 @@ pub fn Scene.new(traced: Trace, mirrors: [Mirror], setup: Setup? = none) -> Scen
   Scene {
     traced,
     mirrors,
-    obstacles,
+    outcome,
     legs,
     end,
     center: bounds.center(),
@@ -87,8 +89,8 @@ pub fn Scene.new(traced: Trace, mirrors: [Mirror], setup: Setup? = none) -> Scen
 
 // Returns how much of the leaving beam to draw. A lost ray goes as far as the mirror that it
 // missed.
-fn last_leg(traced: Trace, mirrors: [Mirror], setup: Setup?, bounds: space.Bounds<F64>) -> F64 {
-  if traced.stop is none and setup is some(given) { return given.exit_length }
+fn last_leg(traced: Trace, mirrors: [Mirror], outcome: Outcome, bounds: space.Bounds<F64>) -> F64 {
+  if outcome is :checked(setup, _) { return setup.exit_length }
   if mirrors.is_empty() { return 100.0 }
 
   usual = bounds.size().max_abs_component() * 0.45
@@ -97,11 +99,15 @@ fn last_leg(traced: Trace, mirrors: [Mirror], setup: Setup?, bounds: space.Bound
   max(usual, to_missed.dot(traced.leaving.frame.forward) * 1.15)
 }
 
+fn Scene.obstacles(self) -> [Obstacle] {
+  if @outcome.setup() is some(setup) { setup.obstacles } else { [] }
+}
+
 fn Scene.place(self, view: View, point: Vector) -> Point {
   panel_size / 2.0 + view.flatten(point - @center) * @pixels_per_mm
 }
 
-pub fn Scene.draw(self, view: View, checked: Clearance? = none) -> List<Html> {
+pub fn Scene.draw(self, view: View) -> List<Html> {
   var shapes = List<Html>()
   far_to_near = List
     .filled_by(@mirrors.size, at => at)
@@ -109,7 +115,7 @@ pub fn Scene.draw(self, view: View, checked: Clearance? = none) -> List<Html> {
   for at in far_to_near { shapes.push(@mirror_shapes(view, at)) }
 
   shapes.append(@obstacle_shapes(view))
-  if checked is some(found) { shapes.append(@fault_shapes(view, found)) }
+  if @outcome is :checked(_, found) { shapes.append(@fault_shapes(view, found)) }
   shapes.append(@width_shapes(view))
   shapes.append(@beam_shapes(view))
   shapes.append(@frame_arrows(view))
@@ -246,7 +252,7 @@ fn Scene.labels(self, view: View) -> List<Label> {
     place_label(edit placed, choices)
   }
 
-  for at in 0..@obstacles.size { place_label(edit placed, @obstacle_label_choices(view, at)) }
+  for at in 0..@obstacles().size { place_label(edit placed, @obstacle_label_choices(view, at)) }
   placed
 }
 

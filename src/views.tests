@@ -1,14 +1,20 @@
 import random
+import ./clearance { Setup }
 import ./helpers {
   Fold, Heading, any_direction, any_folds, between, box, entering, fold, is_drawn_at, mirrors_for,
-  points_of, rod, setup_with, shapes_in, toward,
+  points_of, rod, setup_with, shapes_in, text_of, toward,
 }
 
 fn up_and_over() -> List<Mirror> { mirrors_for([fold(0.0, 0.0, 1.0), fold(0.0, 1.0, 0.0)]) }
 
-fn drawn(mirrors: [Mirror], view: View) -> Text {
-  Scene.new(path.follow(entering(), mirrors), mirrors).draw(view).map(shape => shape.xml()).join("")
+fn scene_of(mirrors: [Mirror], setup: Setup? = none) -> Scene {
+  traced = path.follow(entering(), mirrors)
+  Scene.new(traced, mirrors, Outcome.of(traced, setup))
 }
+
+fn Scene.text(self, view: View) -> Text { text_of(@draw(view)) }
+
+fn drawn(mirrors: [Mirror], view: View) -> Text { scene_of(mirrors).text(view) }
 
 expect [0.00073, 1.0, 19.9, 20.0, 999.0].map(round_length) == [0.0005, 1.0, 10.0, 20.0, 500.0]
 
@@ -21,7 +27,7 @@ test "each view looks along its own axis" {
 
 test "the whole layout is inside the margins" (headings: List<Heading>, view: View) {
   mirrors = mirrors_for(headings.map(heading => Fold { to: heading.direction(), curvature: 0.05 }))
-  scene = Scene.new(path.follow(entering(), mirrors), mirrors)
+  scene = scene_of(mirrors)
   for point in [entering().position, scene.end] + mirrors.flat_map(rim) {
     place = scene.place(view, point)
     expect margin - 0.01 <= place.x <= panel_size.x - margin + 0.01
@@ -40,7 +46,7 @@ test "a lost ray is dashed, and the mirrors from the miss on are marked" {
 }
 
 test "each leg shows its own frame" {
-  scene = Scene.new(path.follow(entering(), up_and_over()), up_and_over())
+  scene = scene_of(up_and_over())
   arrows = scene.frame_arrows(:front)
   expect arrows.size == 3
 
@@ -52,7 +58,7 @@ test "each leg shows its own frame" {
 }
 
 test "a leg's arrows are those of the beam that's on it" {
-  scene = Scene.new(path.follow(entering(), up_and_over()), up_and_over())
+  scene = scene_of(up_and_over())
   middle = scene.place(:top, vec3(50.0, 0.0, 0.0))
   expect scene.frame_arrows(:top)[0].text()
     == svg.arrow("up", middle, middle).xml()
@@ -62,7 +68,7 @@ test "a leg's arrows are those of the beam that's on it" {
 test "the beam is drawn to where it hits, and not to the mirror's center" {
   var mirrors = up_and_over()
   mirrors[0].center.y = 9.0
-  scene = Scene.new(path.follow(entering(), mirrors), mirrors)
+  scene = scene_of(mirrors)
   corners = shapes_in(drawn(mirrors, :top), "beam")[0]
   expect corners.size == 3 and is_drawn_at(corners[1], scene.place(:top, vec3(100.0, 0.0, 0.0)))
 }
@@ -86,7 +92,7 @@ fn bowl() -> Mirror {
 }
 
 test "a curved mirror is drawn to its own width and depth, with its backing behind" {
-  scene = Scene.new(path.follow(entering(), [bowl()]), [bowl()])
+  scene = scene_of([bowl()])
   top = drawn([bowl()], :top)
   edges = [-30.0, 30.0].map(y => scene.place(:top, vec3(90.0, y, 0.0)))
   for class in ["face", "profile"] {
@@ -116,7 +122,7 @@ test "a hole is outlined in place, and cut out of the face and the back" (seed: 
     hole_diameter: 28.0,
   }
 
-  scene = Scene.new(path.follow(entering(), [drilled]), [drilled])
+  scene = scene_of([drilled])
   drawing = scene.text(view)
   [outline] = shapes_in(drawing, "hole") else panic("there's one hole")
   expect loops_in(drawing, "face")[1] == outline and loops_in(drawing, "backing").size == 2
@@ -134,7 +140,7 @@ test "a hole is outlined in place, and cut out of the face and the back" (seed: 
 
 test "a curved mirror's profile stops at its hole" {
   drilled = Mirror { ..bowl(), hole_diameter: 28.0 }
-  scene = Scene.new(path.follow(entering(), [drilled]), [drilled])
+  scene = scene_of([drilled])
   [first, second] = shapes_in(scene.text(:top), "profile") else panic("it's in two pieces")
   for (point, x, y) in [
     (first[0], 90.0, -30.0),
@@ -196,11 +202,11 @@ test "what's nearer to the reader is drawn last" {
 
 test "a lost ray is drawn past the mirror that it missed" {
   aside = [Mirror { ..bowl(), center: vec3(100.0, 40.0, 0.0) }]
-  expect Scene.new(path.follow(entering(), aside), aside).end.x > 100.0
+  expect scene_of(aside).end.x > 100.0
 }
 
 test "mirrors that hide each other both have a label" {
-  scene = Scene.new(path.follow(entering(), up_and_over()), up_and_over())
+  scene = scene_of(up_and_over())
   [first, second] = scene.labels(each(View.all)) else panic("there are two labels")
   expect first.name == "M1" and second.name == "M2" and is_clear(first.at, second.at)
   expect drawn(up_and_over(), :top).count("leader") == 2
@@ -210,20 +216,16 @@ test "in a crowd, the missed mirror keeps its label" {
   var mirrors =
     mirrors_for(List.filled_by(40, at => fold(if at % 2 == 0 { -1.0 } else { 1.0 }, 0.0, 0.0)))
   mirrors[37].facing = mirrors[36].facing
-  labels = Scene.new(path.follow(entering(), mirrors), mirrors).labels(:side)
+  labels = scene_of(mirrors).labels(:side)
   expect labels.size < 40 and labels[0].name == "M38"
 }
 
 test "a label keeps off the next mirror" {
   // From the top, the second mirror lies just behind the first.
   mirrors = mirrors_for([fold(0.2, 0.0, 1.0), fold(0.0, 1.0, 0.0)])
-  scene = Scene.new(path.follow(entering(), mirrors), mirrors)
+  scene = scene_of(mirrors)
   expect scene.is_on_neighbor(:top, 0, scene.label_choices(:top, 0)[0].at)
   expect not scene.is_on_neighbor(:top, 0, scene.labels(:top)[0].at)
-}
-
-fn Scene.text(self, view: View, checked: Clearance? = none) -> Text {
-  @draw(view, checked).map(shape => shape.xml()).join("")
 }
 
 test "a box and a rod are drawn in place and numbered in each view, even after a miss" {
@@ -234,7 +236,7 @@ test "a box and a rod are drawn in place and numbered in each view, even after a
     box([40.0, -30.0, 20.0], [90.0, 30.0, 80.0]),
     rod([170.0, 80.0, 0.0], [170.0, 50.0, 0.0], 12.0),
   ]
-  scene = Scene.new(path.follow(entering(), mirrors), mirrors, setup_with(0.0, listed))
+  scene = scene_of(mirrors, setup_with(0.0, listed))
   drawing = scene.text(view)
   expect drawing.contains(">O1<") and drawing.contains(">O2<")
 
@@ -253,17 +255,16 @@ test "a box and a rod are drawn in place and numbered in each view, even after a
 
 test "the last leg ends at the exit length, but a lost ray ends where it did" {
   setup = setup_with(0.0, [box([900.0; 3], [901.0; 3])], 7.0)
-  through = Scene.new(path.follow(entering(), up_and_over()), up_and_over(), setup)
+  through = scene_of(up_and_over(), setup)
   expect (through.end - vec3(100.0, 7.0, 100.0)).length() <= 1e-9
 
   mirrors = up_and_over().reversed()
-  lost = path.follow(entering(), mirrors)
-  expect Scene.new(lost, mirrors, setup).end == Scene.new(lost, mirrors).end
+  expect scene_of(mirrors, setup).end == scene_of(mirrors).end
 }
 
 test "a scene that's only a point is drawn" {
   setup = setup_with(0.0, [rod([0.0; 3], [0.0; 3], 0.0)], each(0.0, 1e-320))
-  drawing = Scene.new(path.follow(entering(), []), [], setup).text(each(View.all))
+  drawing = scene_of([], setup).text(each(View.all))
   expect shapes_in(drawing, "obstacle")[0].all(point => point == panel_size / 2.0)
 }
 
@@ -276,7 +277,7 @@ test "in a crowd, every obstacle and each label that fits is on the panel" (seed
     if at % 2 == 0 { box(from, to) } else { rod(from, to, rng.float() * 900.0) }
   })
 
-  scene = Scene.new(path.follow(entering(), up_and_over()), up_and_over(), setup_with(0.0, listed))
+  scene = scene_of(up_and_over(), setup_with(0.0, listed))
   outlines = shapes_in(scene.text(view), "obstacle")
   expect outlines.size == listed.size and outlines.all(points => points.all(is_on_panel))
 
@@ -288,7 +289,7 @@ test "in a crowd, every obstacle and each label that fits is on the panel" (seed
 }
 
 test "each leg is drawn to the beam's width, and end on it's a circle" {
-  scene = Scene.new(path.follow(entering(), up_and_over()), up_and_over(), setup_with(10.0))
+  scene = scene_of(up_and_over(), setup_with(10.0))
   front = scene.text(:front)
   bands = shapes_in(front, "width")
   expect bands.size == 3 and bands[0].size == 4
@@ -303,7 +304,7 @@ test "each leg is drawn to the beam's width, and end on it's a circle" {
 
 test "a beam is drawn narrowing to its focus, wherever that is on the leg" {
   mirrors = mirrors_for([fold(-1.0, 0.0, 0.0, 1.0 / 74.0)])
-  scene = Scene.new(path.follow(entering(), mirrors), mirrors, setup_with(20.0, [], 300.0))
+  scene = scene_of(mirrors, setup_with(20.0, [], 300.0))
   waist = scene.place(:top, vec3(63.0, 0.0, 0.0))
   expect shapes_in(scene.text(:top), "width")[1].any(point => (point - waist).length() <= 1.5)
 }
@@ -313,8 +314,7 @@ test "a beam's width is on the panel, however far it spreads" (seed: u64, view: 
   mirrors = mirrors_for(any_folds(edit rng))
   [diameter, length] =
     [0, 1].map(_ => 10.0.pow(between(edit rng, -3.0, 9.0))) else panic("there are two")
-  drawing = Scene.new(path.follow(entering(), mirrors), mirrors, setup_with(diameter, [], length))
-    .text(view)
+  drawing = scene_of(mirrors, setup_with(diameter, [], length)).text(view)
   expect shapes_in(drawing, "width").size >= 1
   expect (shapes_in(drawing, "width") + shapes_in(drawing, "width end")).all(
     points => points.all(is_on_panel)
@@ -325,14 +325,13 @@ test "just the legs that are blocked and the mirrors that are clipped stand out"
   view = each(View.all)
   var mirrors = up_and_over()
   mirrors[1].diameter = 10.0
-  traced = path.follow(entering(), mirrors)
   (y, z, from, to) = each(
     (0.0, 50.0, vec3(100.0, 0.0, 0.0), vec3(100.0, 0.0, 100.0)),
     (70.0, 100.0, vec3(100.0, 0.0, 100.0), vec3(100.0, 100.0, 100.0)),
   )
   setup = setup_with(10.0, [box([100.0, y, z], [100.0, y, z])])
-  scene = Scene.new(traced, mirrors, setup)
-  drawing = scene.text(view, clearance.check(traced, setup))
+  scene = scene_of(mirrors, setup)
+  drawing = scene.text(view)
 
   [line] = shapes_in(drawing, "blocked") else panic("one leg is blocked")
   expect is_drawn_at(line[0], scene.place(view, from))
@@ -345,20 +344,16 @@ test "a mirror that's too oblique stands out as a clipped one does" {
   view = each(View.all)
   facing = vec3(0.0, 0.0, 1.0)
   mirrors = [Mirror { center: vec3(100.0, 0.0, 4.0), facing, diameter: 50.0, curvature: -0.03 }]
-  (traced, setup) = (path.follow(entering(), mirrors), setup_with(1.0))
-  checked = clearance.check(traced, setup)
-  expect checked is some(found) and found.rims is [:too_oblique]
-
-  scene = Scene.new(traced, mirrors, setup)
-  expect shapes_in(scene.text(view, checked), "clipped") is [outline]
+  scene = scene_of(mirrors, setup_with(1.0))
+  expect scene.outcome is :checked(_, found) and found.rims is [:too_oblique]
+  expect shapes_in(scene.text(view), "clipped") is [outline]
     and is_drawn_at(outline[0], scene.place(view, rim(mirrors[0])[0]))
 }
 
 test "a leg that's too wide stands out, and has no width drawn" {
   mirrors = mirrors_for([fold(-1.0, 0.0, 0.0, -0.05)])
-  (traced, setup) = (path.follow(entering(), mirrors), setup_with(20.0, [], 1e9))
-  scene = Scene.new(traced, mirrors, setup)
-  drawing = scene.text(:top, clearance.check(traced, setup))
+  scene = scene_of(mirrors, setup_with(20.0, [], 1e9))
+  drawing = scene.text(:top)
   expect shapes_in(drawing, "width").size == 1
   expect shapes_in(drawing, "blocked") is [line]
     and is_drawn_at(line[1], scene.place(:top, scene.end))
@@ -366,7 +361,7 @@ test "a leg that's too wide stands out, and has no width drawn" {
 
 test "a wire that's seen end on is a dot" {
   wire = rod([50.0, 30.0, 0.0], [50.0, 30.0, 80.0], 0.0)
-  scene = Scene.new(path.follow(entering(), up_and_over()), up_and_over(), setup_with(0.0, [wire]))
+  scene = scene_of(up_and_over(), setup_with(0.0, [wire]))
   expect shapes_in(scene.text(:front), "speck").is_empty()
   expect shapes_in(scene.text(:top), "speck") is [dot]
     and is_drawn_at(dot[0], scene.place(:top, vec3(50.0, 30.0, 0.0)))
