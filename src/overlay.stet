@@ -103,11 +103,6 @@ fn Scene.fault_shapes(self, view: View, checked: Clearance) -> List<Html> {
 }
 
 fn Scene.blocked_line(self, view: View, at: Int) -> Html {
-  (from, to) = if @traced.hits.get(at) is some(hit) {
-    (hit.arriving.position, hit.contact.point)
-  } else {
-    (@traced.leaving.position, @end)
-  }
-
-  svg.line("blocked", [@place(view, from), @place(view, to)])
+  stretch = @stretch(at)
+  svg.line("blocked", [@place(view, stretch.start.position), @place(view, stretch.end)])
 }

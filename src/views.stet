@@ -103,6 +103,15 @@ fn Scene.obstacles(self) -> [Obstacle] {
   if @outcome.setup() is some(setup) { setup.obstacles } else { [] }
 }
 
+// The central ray along one leg. Unlike a `Leg`, it's there whether or not a width is shown.
+data Stretch { start: Beam, end: Vector }
+
+// The legs count from 0 here, and the last one follows the last hit.
+fn Scene.stretch(self, at: Int) -> Stretch {
+  hit = @traced.hits.get(at) else return Stretch { start: @traced.leaving, end: @end }
+  Stretch { start: hit.arriving, end: hit.contact.point }
+}
+
 fn Scene.place(self, view: View, point: Vector) -> Point {
   panel_size / 2.0 + view.flatten(point - @center) * @pixels_per_mm
 }
@@ -221,12 +230,12 @@ fn Scene.beam_shapes(self, view: View) -> List<Html> {
 
 // Shows the carried up and right halfway along each leg.
 fn Scene.frame_arrows(self, view: View) -> List<Html> {
-  @traced.hits.map(hit => @leg_arrows(view, hit.arriving, hit.contact.point))
-    + [@leg_arrows(view, @traced.leaving, @end)]
+  List.filled_by(@traced.hits.size + 1, at => @leg_arrows(view, @stretch(at)))
 }
 
-fn Scene.leg_arrows(self, view: View, beam: Beam, end: Vector) -> Html {
-  middle = @place(view, beam.position.mix(end, 0.5))
+fn Scene.leg_arrows(self, view: View, stretch: Stretch) -> Html {
+  beam = stretch.start
+  middle = @place(view, beam.position.mix(stretch.end, 0.5))
   up = svg.arrow("up", middle, middle + view.flatten(beam.frame.up) * 24.0)
   right = svg.arrow("right", middle, middle + view.flatten(beam.frame.right) * 24.0)
   "{up}{right}"
