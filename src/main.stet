@@ -7,7 +7,7 @@ import ./layout
 import ./overwrite
 import ./path
 import ./report
-import ./sheet
+import ./drawing/sheet
 
 // Traces a beam through the mirrors of a JSON layout, and reports what they do to the image.
 data Options {

@@ -1,8 +1,8 @@
 import random
 import vectors { vec3 }
-import ./frame
-import ./helpers { any_folds, entering, fold, is_near, mirrors_for, real_ray, text_of }
-import ./report
+import ../frame
+import ../helpers { any_folds, entering, fold, is_near, mirrors_for, real_ray, text_of }
+import ../report
 
 test "each view is under its own title, with the top above the front and the side beside it" {
   (view, title, corner) = each(

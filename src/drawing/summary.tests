@@ -1,8 +1,8 @@
-import ./helpers {
+import ../helpers {
   Fold, Heading, along_x, entering, fold, mirrors_for, setup_with, shapes_in, text_of, trace_of,
 }
-import ./frame { Frame }
-import ./path { Beam }
+import ../frame { Frame }
+import ../path { Beam }
 
 fn drawn(traced: Trace) -> Text { text_of(draw(traced)) }
 

@@ -2,11 +2,11 @@
 import markup
 import vectors { vec2 }
 import extra/space
-import ./clearance { Outcome }
-import ./focus
-import ./image { Image }
-import ./path { Trace }
-import ./report
+import ../clearance { Outcome }
+import ../focus
+import ../image { Image }
+import ../path { Trace }
+import ../report
 import ./svg { Point }
 import ./views { panel_size }
 

@@ -1,6 +1,6 @@
 import random
-import ./clearance { Setup }
-import ./helpers {
+import ../clearance { Setup }
+import ../helpers {
   Fold, Heading, any_direction, any_folds, between, box, entering, fold, is_drawn_at, mirrors_for,
   points_of, rod, setup_with, shapes_in, text_of, toward,
 }

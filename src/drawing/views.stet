@@ -4,12 +4,12 @@ part overlay
 import markup
 import vectors { vec2, vec3 }
 import extra/space
-import ./clearance { Clearance, Outcome }
-import ./frame { Vector }
-import ./leg { Leg }
-import ./mirror { Mirror }
-import ./path { Beam, Trace }
-import ./solid { Obstacle }
+import ../clearance { Clearance, Outcome }
+import ../frame { Vector }
+import ../leg { Leg }
+import ../mirror { Mirror }
+import ../path { Beam, Trace }
+import ../solid { Obstacle }
 import ./svg { Point }
 
 pub const panel_size = vec2(500.0, 380.0)

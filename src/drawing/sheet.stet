@@ -2,9 +2,9 @@
 // spare corner.
 import markup
 import vectors { vec2 }
-import ./clearance { Outcome }
-import ./mirror { Mirror }
-import ./path { Trace }
+import ../clearance { Outcome }
+import ../mirror { Mirror }
+import ../path { Trace }
 import ./summary
 import ./svg { Point }
 import ./views { Scene, View, panel_size }
