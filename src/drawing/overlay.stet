@@ -29,17 +29,11 @@ fn Scene.obstacle_outline(self, view: View, obstacle: Obstacle) -> List<Point> {
     :rod(rod) => {
       (from, to) = (@place(view, rod.from), @place(view, rod.to))
       aside = heading_of(to - from).perpendicular() * (rod.diameter / 2.0 * @pixels_per_mm)
-      half_circle(from, aside) + half_circle(to, aside * -1.0)
+      plane.half_circle.map(turn => from + aside.rotate(turn))
+        + plane.half_circle.map(turn => to + (aside * -1.0).rotate(turn))
     }
   }
 }
-
-fn half_circle(center: Point, start: Point) -> List<Point> {
-  List.filled_by(19, step => center + start.rotate(space.direction_from_degrees(F64(step) * 10.0)))
-}
-
-// What's seen end on has no heading, and any will do.
-fn heading_of(offset: Point) -> Point { offset.normalize() else vec2(0.0, -1.0) }
 
 // Returns places around an obstacle, starting away from the middle, where there's most room.
 fn Scene.obstacle_label_choices(self, view: View, at: Int) -> List<Label> {
@@ -59,8 +53,7 @@ fn Scene.leg_width(self, view: View, run: Leg) -> List<Html> {
   forward = run.start.frame.forward
   heading = heading_of(view.flatten(forward))
   squash = forward.dot(view.toward_reader()).abs()
-  ends = [0.0, run.length].map(along => List.filled_by(36, step => {
-    turn = space.direction_from_degrees(F64(step) * 10.0)
+  ends = [0.0, run.length].map(along => plane.circle.map(turn => {
     @tube_point(view, run, along, vec2(turn.x * squash, turn.y).rotate(heading))
   }))
 

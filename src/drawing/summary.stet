@@ -7,6 +7,7 @@ import ../focus
 import ../image { Image }
 import ../path { Trace }
 import ../report
+import ./plane
 import ./svg { Point }
 import ./views { panel_size }
 
@@ -66,7 +67,7 @@ pub fn draw(traced: Trace, outcome: Outcome = :not_asked) -> List<Html> {
 }
 
 fn field(caption: Str, x: F64, pose: Pose, side: F64) -> Html {
-  edge = List.filled_by(72, step => space.direction_from_degrees(F64(step) * 5.0) * field_radius)
+  edge = plane.ring(72).map(turn => turn * field_radius)
   svg.group("picture", vec2(x, 135.0), [
     svg.polygon("field", edge),
     svg.line("zero", [vec2(0.0, -field_radius), vec2(0.0, field_radius)]),

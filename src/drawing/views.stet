@@ -10,6 +10,7 @@ import ../leg { Leg }
 import ../mirror { Mirror }
 import ../path { Beam, Trace }
 import ../solid { Obstacle }
+import ./plane { heading_of }
 import ./svg { Point }
 
 pub const panel_size = vec2(500.0, 380.0)
@@ -189,9 +190,9 @@ fn bore(drawn: Mirror, middle: Vector) -> List<Vector> {
 fn circle(middle: Vector, axis: Vector, diameter: F64) -> List<Vector> {
   first = axis.unit_perpendicular() else panic("a mirror faces some way")
   second = axis.cross(first)
-  List.filled_by(36, step => {
-    turn = space.direction_from_degrees(F64(step) * 10.0) * (diameter / 2.0)
-    middle + first * turn.x + second * turn.y
+  plane.circle.map(turn => {
+    offset = turn * (diameter / 2.0)
+    middle + first * offset.x + second * offset.y
   })
 }
 
