@@ -60,6 +60,9 @@ pub fn mirrors_for(folds: [Fold]) -> List<Mirror> {
   mirrors
 }
 
+// A periscope that lifts the beam by 100 mm, and turns it to the left.
+pub fn up_and_over() -> List<Mirror> { mirrors_for([fold(0.0, 0.0, 1.0), fold(0.0, 1.0, 0.0)]) }
+
 pub fn trace_of(folds: [Fold]) -> Trace { path.follow(entering(), mirrors_for(folds)) }
 
 // A real ray is a model that knows nothing of frames or wavefronts.

@@ -1,7 +1,5 @@
 import vectors { vec3 }
-import ./helpers { Fold, Heading, entering, fold, is_near, mirrors_for, trace_of }
-
-fn up_and_over() -> List<Mirror> { mirrors_for([fold(0.0, 0.0, 1.0), fold(0.0, 1.0, 0.0)]) }
+import ./helpers { Fold, Heading, entering, fold, is_near, mirrors_for, trace_of, up_and_over }
 
 test "with no mirrors, the beam leaves as it entered" {
   traced = follow(entering(), [])

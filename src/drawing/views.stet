@@ -10,6 +10,8 @@ import ../leg { Leg }
 import ../mirror { Mirror }
 import ../path { Beam, Trace }
 import ../solid { Obstacle }
+import ./beam
+import ./guides
 import ./plane { heading_of }
 import ./svg { Point }
 
@@ -28,24 +30,24 @@ pub table View | title: Str | rightward: vectors.Axis | upward: vectors.Axis {
   side         | "Side"     | 1                       | 2
 }
 
-const axis_names = ["x", "y", "z"]
+pub fn View.flatten(self, v: Vector) -> Point {
+  vec2(v.component(@rightward), -v.component(@upward))
+}
 
-fn View.flatten(self, v: Vector) -> Point { vec2(v.component(@rightward), -v.component(@upward)) }
-
-fn View.toward_reader(self) -> Vector {
+pub fn View.toward_reader(self) -> Vector {
   axes = [vec3(1.0, 0.0, 0.0), vec3(0.0, 1.0, 0.0), vec3(0.0, 0.0, 1.0)]
   axes[@rightward].cross(axes[@upward])
 }
 
 // What the views show. They share a center and a scale, so that they line up.
 pub type Scene {
-  traced: Trace,
+  pub readonly traced: Trace,
   mirrors: [Mirror],
   outcome: Outcome,
   legs: List<Leg>,  // Those that have a width to show.
-  end: Vector,
+  pub readonly end: Vector,
   center: Vector,
-  pixels_per_mm: F64,
+  pub readonly pixels_per_mm: F64,
 }
 
 pub fn Scene.new(traced: Trace, mirrors: [Mirror], outcome: Outcome = :not_asked) -> Scene {
@@ -105,15 +107,15 @@ fn Scene.obstacles(self) -> [Obstacle] {
 }
 
 // The central ray along one leg. Unlike a `Leg`, it's there whether or not a width is shown.
-data Stretch { start: Beam, end: Vector }
+pub data Stretch { start: Beam, end: Vector }
 
 // The legs count from 0 here, and the last one follows the last hit.
-fn Scene.stretch(self, at: Int) -> Stretch {
+pub fn Scene.stretch(self, at: Int) -> Stretch {
   hit = @traced.hits.get(at) else return Stretch { start: @traced.leaving, end: @end }
   Stretch { start: hit.arriving, end: hit.contact.point }
 }
 
-fn Scene.place(self, view: View, point: Vector) -> Point {
+pub fn Scene.place(self, view: View, point: Vector) -> Point {
   panel_size / 2.0 + view.flatten(point - @center) * @pixels_per_mm
 }
 
@@ -127,12 +129,10 @@ pub fn Scene.draw(self, view: View) -> List<Html> {
   shapes.append(@obstacle_shapes(view))
   if @outcome is :checked(_, found) { shapes.append(@fault_shapes(view, found)) }
   shapes.append(@width_shapes(view))
-  shapes.append(@beam_shapes(view))
-  shapes.append(@frame_arrows(view))
+  shapes.append(beam.draw(self, view))
   shapes.append(@mirrors.filter_map(drawn => @hole_shape(view, drawn)))
   shapes.append(@labels(view).map(label => label.draw()))
-  shapes.append(axis_shapes(view))
-  shapes.append(@scale_bar())
+  shapes.append(guides.draw(self, view))
   shapes
 }
 
@@ -220,28 +220,6 @@ fn profile(drawn: Mirror, view: View) -> List<List<Vector>> {
   )
 }
 
-fn Scene.beam_shapes(self, view: View) -> List<Html> {
-  corners = [@traced.entering.position] + @traced.hits.map(hit => hit.contact.point)
-  last_class = if @traced.stop is none { "beam" } else { "beam lost" }
-  [
-    svg.line("beam", corners.map(corner => @place(view, corner))),
-    svg.arrow(last_class, @place(view, @traced.leaving.position), @place(view, @end)),
-  ]
-}
-
-// Shows the carried up and right halfway along each leg.
-fn Scene.frame_arrows(self, view: View) -> List<Html> {
-  List.filled_by(@traced.hits.size + 1, at => @leg_arrows(view, @stretch(at)))
-}
-
-fn Scene.leg_arrows(self, view: View, stretch: Stretch) -> Html {
-  beam = stretch.start
-  middle = @place(view, beam.position.mix(stretch.end, 0.5))
-  up = svg.arrow("up", middle, middle + view.flatten(beam.frame.up) * 24.0)
-  right = svg.arrow("right", middle, middle + view.flatten(beam.frame.right) * 24.0)
-  "{up}{right}"
-}
-
 // A short line leads from the name to a point on a mirror's rim, or on an obstacle's outline.
 data Label { name: Text, at: Point, on_rim: Point }
 
@@ -295,32 +273,4 @@ fn Scene.is_on_neighbor(self, view: View, at: Int, spot: Point) -> Bool {
     reach = neighbor.diameter / 2.0 * @pixels_per_mm + label_size.y
     (spot - @place(view, neighbor.center)).length() < reach
   })
-}
-
-fn axis_shapes(view: View) -> List<Html> {
-  corner = vec2(16.0, panel_size.y - 16.0)
-  [
-    svg.arrow("guide", corner, corner + vec2(26.0, 0.0)),
-    svg.text("axis", corner + vec2(30.0, 4.0), axis_names[view.rightward]),
-    svg.arrow("guide", corner, corner - vec2(0.0, 26.0)),
-    svg.text("axis centered", corner - vec2(0.0, 32.0), axis_names[view.upward]),
-  ]
-}
-
-fn Scene.scale_bar(self) -> List<Html> {
-  length = round_length(120.0 / @pixels_per_mm)
-  right = panel_size - vec2(16.0, 16.0)
-  left = right - vec2(length * @pixels_per_mm, 0.0)
-  tick = vec2(0.0, 5.0)
-  [
-    svg.line("guide scale", [left - tick, left, right, right - tick]),
-    svg.text("centered", left.mix(right, 0.5) - tick, "{length.without_exponent()} mm"),
-  ]
-}
-
-// Rounds down to 1, 2 or 5 times a power of ten.
-fn round_length(limit: F64) -> F64 {
-  exponent = limit.log10().floor().to_int() else panic("a scene has some size")
-  leading = limit / F64.from_decimal(1, exponent)
-  F64.from_decimal(if leading >= 5.0 { 5 } else if leading >= 2.0 { 2 } else { 1 }, exponent)
 }

@@ -2,21 +2,17 @@ import random
 import ../clearance { Setup }
 import ../helpers {
   Fold, Heading, any_direction, any_folds, between, box, entering, fold, is_drawn_at, mirrors_for,
-  points_of, rod, setup_with, shapes_in, text_of, toward,
+  points_of, rod, setup_with, shapes_in, text_of, toward, up_and_over,
 }
 
-fn up_and_over() -> List<Mirror> { mirrors_for([fold(0.0, 0.0, 1.0), fold(0.0, 1.0, 0.0)]) }
-
-fn scene_of(mirrors: [Mirror], setup: Setup? = none) -> Scene {
+pub fn scene_of(mirrors: [Mirror], setup: Setup? = none) -> Scene {
   traced = path.follow(entering(), mirrors)
   Scene.new(traced, mirrors, Outcome.of(traced, setup))
 }
 
 fn Scene.text(self, view: View) -> Text { text_of(@draw(view)) }
 
-fn drawn(mirrors: [Mirror], view: View) -> Text { scene_of(mirrors).text(view) }
-
-expect [0.00073, 1.0, 19.9, 20.0, 999.0].map(round_length) == [0.0005, 1.0, 10.0, 20.0, 500.0]
+pub fn drawn(mirrors: [Mirror], view: View) -> Text { scene_of(mirrors).text(view) }
 
 test "each view looks along its own axis" {
   expect View.all.map(view => view.flatten(vec3(1.0, 2.0, 3.0)))
@@ -43,42 +39,6 @@ test "a lost ray is dashed, and the mirrors from the miss on are marked" {
   lost = drawn(up_and_over().reversed(), view)
   expect lost.count("mirror missed") == 1 and lost.count("mirror unreached") == 1
   expect lost.contains("beam lost")
-}
-
-test "each leg shows its own frame" {
-  scene = scene_of(up_and_over())
-  arrows = scene.frame_arrows(:front)
-  expect arrows.size == 3
-
-  // The beam leaves straight into the page, with its up along x and its right pointing down.
-  exit = scene.place(:front, scene.end)
-  expect arrows[2].text()
-    == svg.arrow("up", exit, exit + vec2(24.0, 0.0)).xml()
-      + svg.arrow("right", exit, exit + vec2(0.0, 24.0)).xml()
-}
-
-test "a leg's arrows are those of the beam that's on it" {
-  scene = scene_of(up_and_over())
-  middle = scene.place(:top, vec3(50.0, 0.0, 0.0))
-  expect scene.frame_arrows(:top)[0].text()
-    == svg.arrow("up", middle, middle).xml()
-      + svg.arrow("right", middle, middle + vec2(0.0, 24.0)).xml()
-}
-
-test "the beam is drawn to where it hits, and not to the mirror's center" {
-  var mirrors = up_and_over()
-  mirrors[0].center.y = 9.0
-  scene = scene_of(mirrors)
-  corners = shapes_in(drawn(mirrors, :top), "beam")[0]
-  expect corners.size == 3 and is_drawn_at(corners[1], scene.place(:top, vec3(100.0, 0.0, 0.0)))
-}
-
-test "the scale bar measures the drawing" {
-  front = drawn(up_and_over(), :front)
-  (bar, beam) = (shapes_in(front, "guide scale")[0], shapes_in(front, "beam")[0])
-  expect front.contains(">50 mm<") and front.count(" mm<") == 1
-  expect (2.0 * (bar[2].x - bar[1].x)).is_near(beam[1].x - beam[0].x, 0.3)  // That leg is 100 mm.
-  expect front.contains(">x<") and front.contains(">z<") and not front.contains(">y<")
 }
 
 // It's 60 mm across and 10 mm deep, and faces back along x.
