@@ -63,6 +63,16 @@ pub fn mirrors_for(folds: [Fold]) -> List<Mirror> {
 // A periscope that lifts the beam by 100 mm, and turns it to the left.
 pub fn up_and_over() -> List<Mirror> { mirrors_for([fold(0.0, 0.0, 1.0), fold(0.0, 1.0, 0.0)]) }
 
+// It's 60 mm across and 10 mm deep, and faces back along x.
+pub fn bowl() -> Mirror {
+  Mirror {
+    center: vec3(100.0, 0.0, 0.0),
+    facing: toward(-1.0, 0.0, 0.0),
+    diameter: 60.0,
+    curvature: 0.02,
+  }
+}
+
 pub fn trace_of(folds: [Fold]) -> Trace { path.follow(entering(), mirrors_for(folds)) }
 
 // A real ray is a model that knows nothing of frames or wavefronts.
@@ -170,7 +180,14 @@ pub fn shapes_in(drawing: Str, class: Str) -> List<List<Vec2<F64>>> {
     .map(rest => points_of(rest.cut('\'').0))
 }
 
-pub fn points_of(pairs: Str) -> List<Vec2<F64>> { pairs.words().map(point_of) }
+// Reads back the outline and the hole of the one pierced shape that has this class.
+pub fn loops_in(drawing: Str, class: Str) -> List<List<Vec2<F64>>> {
+  [_, rest] =
+    drawing.split_text("<path class='{class}' fill-rule='evenodd'").list() else panic("there's one")
+  rest.cut('/').0.split('M').list()[1..].map(points => points_of(points.cut('Z').0))
+}
+
+fn points_of(pairs: Str) -> List<Vec2<F64>> { pairs.words().map(point_of) }
 
 fn point_of(pair: Str) -> Vec2<F64> {
   [x, y] = pair.split(',').filter_map(number => number.to_float()) else panic("it's a pair")

@@ -11,7 +11,7 @@ fn central_ray(scene: Scene, view: View) -> List<Html> {
   corners = [scene.traced.entering.position] + scene.traced.hits.map(hit => hit.contact.point)
   last_class = if scene.traced.stop is none { "beam" } else { "beam lost" }
   [
-    svg.line("beam", corners.map(corner => scene.place(view, corner))),
+    svg.line("beam", scene.place_all(view, corners)),
     svg.arrow(
       last_class,
       scene.place(view, scene.traced.leaving.position),

@@ -83,7 +83,7 @@ fn Scene.fault_shapes(self, view: View, checked: Clearance) -> List<Html> {
   var shapes = List<Html>()
   for at, found in checked.rims {
     if not found.passes() {
-      shapes.push(svg.polygon("clipped", rim(@mirrors[at]).map(point => @place(view, point))))
+      shapes.push(svg.polygon("clipped", @place_all(view, outline.rim(@mirrors[at]))))
     }
   }
 

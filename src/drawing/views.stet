@@ -12,6 +12,8 @@ import ../path { Beam, Trace }
 import ../solid { Obstacle }
 import ./beam
 import ./guides
+import ./mirrors
+import ./outline
 import ./plane { heading_of }
 import ./svg { Point }
 
@@ -42,7 +44,7 @@ pub fn View.toward_reader(self) -> Vector {
 // What the views show. They share a center and a scale, so that they line up.
 pub type Scene {
   pub readonly traced: Trace,
-  mirrors: [Mirror],
+  pub readonly mirrors: [Mirror],
   outcome: Outcome,
   legs: List<Leg>,  // Those that have a width to show.
   pub readonly end: Vector,
@@ -57,7 +59,7 @@ pub fn Scene.new(traced: Trace, mirrors: [Mirror], outcome: Outcome = :not_asked
   for each_mirror in mirrors {
     // A curved face and its backing lie between the rim and a copy of it around the center.
     to_center = each_mirror.center - each_mirror.rim_center()
-    for point in rim(each_mirror) {
+    for point in outline.rim(each_mirror) {
       bounds = bounds.expand_to_point(point).expand_to_point(point + to_center)
     }
   }
@@ -119,105 +121,20 @@ pub fn Scene.place(self, view: View, point: Vector) -> Point {
   panel_size / 2.0 + view.flatten(point - @center) * @pixels_per_mm
 }
 
-pub fn Scene.draw(self, view: View) -> List<Html> {
-  var shapes = List<Html>()
-  far_to_near = List
-    .filled_by(@mirrors.size, at => at)
-    .sorted_by(at => @mirrors[at].center.dot(view.toward_reader()))
-  for at in far_to_near { shapes.push(@mirror_shapes(view, at)) }
+pub fn Scene.place_all(self, view: View, points: [Vector]) -> List<Point> {
+  points.map(point => @place(view, point))
+}
 
+pub fn Scene.draw(self, view: View) -> List<Html> {
+  var shapes = mirrors.draw(self, view)
   shapes.append(@obstacle_shapes(view))
   if @outcome is :checked(_, found) { shapes.append(@fault_shapes(view, found)) }
   shapes.append(@width_shapes(view))
   shapes.append(beam.draw(self, view))
-  shapes.append(@mirrors.filter_map(drawn => @hole_shape(view, drawn)))
+  shapes.append(mirrors.holes(self, view))  // Neither a mirror nor the beam may hide a hole.
   shapes.append(@labels(view).map(label => label.draw()))
   shapes.append(guides.draw(self, view))
   shapes
-}
-
-fn Scene.mirror_shapes(self, view: View, at: Int) -> Html {
-  drawn = @mirrors[at]
-  outline = rim(drawn).map(point => @place(view, point))
-  face = svg.pierced("face", outline, hole_rim(drawn).map(point => @place(view, point)))
-  curves =
-    profile(drawn, view).map(piece => svg.line("profile", piece.map(point => @place(view, point))))
-
-  // The backing is a few pixels behind the deepest part of the face, to show which side reflects.
-  depth = max(drawn.sag(drawn.diameter / 2.0), 0.0) * @pixels_per_mm + 3.0
-  shift = view.flatten(drawn.facing) * depth
-  backing = svg.pierced(
-    "backing",
-    outline.map(point => point - shift),
-    bore(drawn, drawn.rim_center()).map(point => @place(view, point) - shift),
-  )
-
-  is_face_seen = drawn.facing.dot(view.toward_reader()) >= 0.0
-  layers = if is_face_seen { [backing, face] + curves } else { [face] + curves + [backing] }
-  state = if at < @traced.hits.size {
-    "hit"
-  } else if at == @traced.hits.size {
-    "missed"
-  } else {
-    "unreached"
-  }
-
-  svg.group("mirror {state}", vec2(0.0, 0.0), layers)
-}
-
-// This goes over the mirrors and the beam, so that they can't hide it. A hole that's too small to
-// see is a dot.
-fn Scene.hole_shape(self, view: View, drawn: Mirror) -> Html? {
-  outline = hole_rim(drawn).map(point => @place(view, point))
-  if outline.is_empty() { return none }
-  if drawn.hole_diameter * @pixels_per_mm >= 3.0 { return svg.polygon("hole", outline) }
-
-  center = @place(view, drawn.center)
-  svg.line("pinhole", [center, center])
-}
-
-fn rim(drawn: Mirror) -> List<Vector> { circle(drawn.rim_center(), drawn.facing, drawn.diameter) }
-
-fn hole_rim(drawn: Mirror) -> List<Vector> {
-  bore(drawn, drawn.center + drawn.facing * drawn.sag(drawn.hole_diameter / 2.0))
-}
-
-// Returns the hole's outline around a point of the axis, or no points if there's no hole.
-fn bore(drawn: Mirror, middle: Vector) -> List<Vector> {
-  if drawn.has_hole() { circle(middle, drawn.facing, drawn.hole_diameter) } else { [] }
-}
-
-fn circle(middle: Vector, axis: Vector, diameter: F64) -> List<Vector> {
-  first = axis.unit_perpendicular() else panic("a mirror faces some way")
-  second = axis.cross(first)
-  plane.circle.map(turn => {
-    offset = turn * (diameter / 2.0)
-    middle + first * offset.x + second * offset.y
-  })
-}
-
-// Returns the section of a curved mirror that shows its curve best, in two pieces if there's a
-// hole. A flat one needs no points.
-fn profile(drawn: Mirror, view: View) -> List<List<Vector>> {
-  if drawn.curvature == 0.0 { return [[]] }
-
-  sideways = frame.direction_of(drawn.facing.cross(view.toward_reader())) else return [[]]
-  (inner, outer) = (drawn.hole_diameter / 2.0, drawn.diameter / 2.0)
-
-  // Rounding mustn't step past a hemisphere's rim, where there's no sag.
-  half = List.filled_by(7, step => min(inner + F64(step) / 6.0 * (outer - inner), outer))
-  other_half = half.reversed().map(from_axis => -from_axis)
-  pieces: List<List<F64>> = if drawn.has_hole() {
-    [other_half, half]
-  } else {
-    [other_half + half[1..]]
-  }
-
-  pieces.map(
-    piece => piece.map(
-      from_axis => drawn.center + sideways * from_axis + drawn.facing * drawn.sag(from_axis)
-    )
-  )
 }
 
 // A short line leads from the name to a point on a mirror's rim, or on an obstacle's outline.
@@ -254,8 +171,8 @@ fn is_clear(a: Point, b: Point) -> Bool { ((a - b) / label_size).max_abs_compone
 
 // Returns places around a mirror, starting behind it, where the beam isn't.
 fn Scene.label_choices(self, view: View, at: Int) -> List<Label> {
-  outline = rim(@mirrors[at]).map(point => @place(view, point))
-  labels_around("M{at + 1}", outline, heading_of(view.flatten(@mirrors[at].facing * -1.0)))
+  rim = @place_all(view, outline.rim(@mirrors[at]))
+  labels_around("M{at + 1}", rim, heading_of(view.flatten(@mirrors[at].facing * -1.0)))
 }
 
 fn labels_around(name: Str, outline: [Point], first_heading: Point) -> List<Label> {

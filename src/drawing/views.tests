@@ -1,8 +1,8 @@
 import random
 import ../clearance { Setup }
 import ../helpers {
-  Fold, Heading, any_direction, any_folds, between, box, entering, fold, is_drawn_at, mirrors_for,
-  points_of, rod, setup_with, shapes_in, text_of, toward, up_and_over,
+  Fold, Heading, any_direction, any_folds, between, bowl, box, entering, fold, is_drawn_at,
+  mirrors_for, rod, setup_with, shapes_in, text_of, toward, up_and_over,
 }
 
 pub fn scene_of(mirrors: [Mirror], setup: Setup? = none) -> Scene {
@@ -24,7 +24,7 @@ test "each view looks along its own axis" {
 test "the whole layout is inside the margins" (headings: List<Heading>, view: View) {
   mirrors = mirrors_for(headings.map(heading => Fold { to: heading.direction(), curvature: 0.05 }))
   scene = scene_of(mirrors)
-  for point in [entering().position, scene.end] + mirrors.flat_map(rim) {
+  for point in [entering().position, scene.end] + mirrors.flat_map(outline.rim) {
     place = scene.place(view, point)
     expect margin - 0.01 <= place.x <= panel_size.x - margin + 0.01
     expect margin - 0.01 <= place.y <= panel_size.y - margin + 0.01
@@ -41,77 +41,6 @@ test "a lost ray is dashed, and the mirrors from the miss on are marked" {
   expect lost.contains("beam lost")
 }
 
-// It's 60 mm across and 10 mm deep, and faces back along x.
-fn bowl() -> Mirror {
-  Mirror {
-    center: vec3(100.0, 0.0, 0.0),
-    facing: toward(-1.0, 0.0, 0.0),
-    diameter: 60.0,
-    curvature: 0.02,
-  }
-}
-
-test "a curved mirror is drawn to its own width and depth, with its backing behind" {
-  scene = scene_of([bowl()])
-  top = drawn([bowl()], :top)
-  edges = [-30.0, 30.0].map(y => scene.place(:top, vec3(90.0, y, 0.0)))
-  for class in ["face", "profile"] {
-    points = shapes_in(top, class)[0]
-    expect points.max_by(point => point.y) is some(lowest) and is_drawn_at(lowest, edges[0])
-    expect points.min_by(point => point.y) is some(highest) and is_drawn_at(highest, edges[1])
-  }
-
-  deepest = scene.place(:top, bowl().center)
-  expect is_drawn_at(shapes_in(top, "profile")[0][6], deepest)
-  expect shapes_in(top, "backing")[0].all(point => point.x > deepest.x)
-}
-
-// Reads back the outline and the hole of the one pierced shape that has this class.
-fn loops_in(drawing: Str, class: Str) -> List<List<Point>> {
-  [_, rest] =
-    drawing.split_text("<path class='{class}' fill-rule='evenodd'").list() else panic("there's one")
-  rest.cut('/').0.split('M').list()[1..].map(points => points_of(points.cut('Z').0))
-}
-
-test "a hole is outlined in place, and cut out of the face and the back" (seed: u64, view: View) {
-  var rng = random.new(seed)
-  drilled = Mirror {
-    ..bowl(),
-    facing: any_direction(edit rng),
-    curvature: F64(rng.below(3) - 1) * 0.02,
-    hole_diameter: 28.0,
-  }
-
-  scene = scene_of([drilled])
-  drawing = scene.text(view)
-  [outline] = shapes_in(drawing, "hole") else panic("there's one hole")
-  expect loops_in(drawing, "face")[1] == outline and loops_in(drawing, "backing").size == 2
-  expect loops_in(drawing, "backing").all(points => points.all(is_on_panel))
-
-  // On a sphere of radius 50, the hole's rim is 2 mm from the center's plane.
-  middle = scene.place(view, drilled.center + drilled.facing * (drilled.curvature * 100.0))
-  for heading in [vec2(1.0, 0.0), vec2(-1.0, 0.0), vec2(0.0, 1.0), vec2(0.0, -1.0)] {
-    expected = 14.0 * (1.0 - view.flatten(drilled.facing).dot(heading).powi(2)).sqrt()
-    expect outline.map(point => (point - middle).dot(heading) / scene.pixels_per_mm).max()
-        is some(reach)
-      and reach.is_near(expected, 0.1)
-  }
-}
-
-test "a curved mirror's profile stops at its hole" {
-  drilled = Mirror { ..bowl(), hole_diameter: 28.0 }
-  scene = scene_of([drilled])
-  [first, second] = shapes_in(scene.text(:top), "profile") else panic("it's in two pieces")
-  for (point, x, y) in [
-    (first[0], 90.0, -30.0),
-    (first[6], 98.0, -14.0),
-    (second[0], 98.0, 14.0),
-    (second[6], 90.0, 30.0),
-  ] {
-    expect is_drawn_at(point, scene.place(:top, vec3(x, y, 0.0)))
-  }
-}
-
 test "neither a nearer mirror nor the beam hides a hole, and a tiny one is a dot" {
   (hole_diameter, class) = each((20.0, "hole"), (1e-9, "pinhole"))
   mirrors = [Mirror { ..bowl(), hole_diameter }, Mirror { ..bowl(), center: vec3(150.0, 0.0, 0.0) }]
@@ -121,19 +50,8 @@ test "neither a nearer mirror nor the beam hides a hole, and a tiny one is a dot
   expect shapes_in(drawing, "hole").size + shapes_in(drawing, "pinhole").size == 1
 }
 
-fn is_on_panel(point: Point) -> Bool {
+pub fn is_on_panel(point: Point) -> Bool {
   0.0 <= point.x <= panel_size.x and 0.0 <= point.y <= panel_size.y
-}
-
-test "a deep, tilted bowl's backing stays on its panel" {
-  deep = Mirror {
-    ..bowl(),
-    center: vec3(5.0, 0.0, 0.0),
-    facing: toward(0.0, 1.0, 1.0),
-    diameter: 100.0,
-  }
-
-  expect shapes_in(drawn([deep], each(View.all)), "backing")[0].all(is_on_panel)
 }
 
 test "every line and polygon of a view is on its panel" (seed: u64, view: View) {
@@ -150,14 +68,6 @@ test "every line and polygon of a view is on its panel" (seed: u64, view: View) 
   for class in classes {
     expect shapes_in(drawing, class).all(points => points.all(is_on_panel))
   }
-}
-
-test "what's nearer to the reader is drawn last" {
-  // From the side, the reader is behind the bowl, and in front of the mirror that faces it.
-  opposite = Mirror { ..bowl(), center: vec3(-50.0, 0.0, 0.0), facing: toward(1.0, 0.0, 0.0) }
-  layers =
-    drawn([bowl(), opposite], :side).split('\'').filter(word => word == "face" or word == "backing")
-  expect layers == ["backing", "face", "face", "backing"]
 }
 
 test "a lost ray is drawn past the mirror that it missed" {
@@ -296,8 +206,8 @@ test "just the legs that are blocked and the mirrors that are clipped stand out"
   [line] = shapes_in(drawing, "blocked") else panic("one leg is blocked")
   expect is_drawn_at(line[0], scene.place(view, from))
     and is_drawn_at(line[1], scene.place(view, to))
-  [outline] = shapes_in(drawing, "clipped") else panic("one mirror is clipped")
-  expect is_drawn_at(outline[0], scene.place(view, rim(mirrors[1])[0]))
+  [marked] = shapes_in(drawing, "clipped") else panic("one mirror is clipped")
+  expect is_drawn_at(marked[0], scene.place(view, outline.rim(mirrors[1])[0]))
 }
 
 test "a mirror that's too oblique stands out as a clipped one does" {
@@ -306,8 +216,8 @@ test "a mirror that's too oblique stands out as a clipped one does" {
   mirrors = [Mirror { center: vec3(100.0, 0.0, 4.0), facing, diameter: 50.0, curvature: -0.03 }]
   scene = scene_of(mirrors, setup_with(1.0))
   expect scene.outcome is :checked(_, found) and found.rims is [:too_oblique]
-  expect shapes_in(scene.text(view), "clipped") is [outline]
-    and is_drawn_at(outline[0], scene.place(view, rim(mirrors[0])[0]))
+  expect shapes_in(scene.text(view), "clipped") is [marked]
+    and is_drawn_at(marked[0], scene.place(view, outline.rim(mirrors[0])[0]))
 }
 
 test "a leg that's too wide stands out, and has no width drawn" {
