@@ -1,10 +1,8 @@
 // Draws the mirrors and the beam as they look from one side.
-part overlay
-
 import markup
 import vectors { vec2, vec3 }
 import extra/space
-import ../clearance { Clearance, Outcome }
+import ../clearance { Outcome }
 import ../frame { Vector }
 import ../leg { Leg }
 import ../mirror { Mirror }
@@ -12,9 +10,10 @@ import ../path { Beam, Trace }
 import ../solid { Obstacle }
 import ./beam
 import ./guides
+import ./labels
 import ./mirrors
 import ./outline
-import ./plane { heading_of }
+import ./overlay
 import ./svg { Point }
 
 pub const panel_size = vec2(500.0, 380.0)
@@ -45,10 +44,10 @@ pub fn View.toward_reader(self) -> Vector {
 pub type Scene {
   pub readonly traced: Trace,
   pub readonly mirrors: [Mirror],
-  outcome: Outcome,
-  legs: List<Leg>,  // Those that have a width to show.
+  pub readonly outcome: Outcome,
+  pub readonly legs: List<Leg>,  // Those that have a width to show.
   pub readonly end: Vector,
-  center: Vector,
+  pub readonly center: Vector,
   pub readonly pixels_per_mm: F64,
 }
 
@@ -104,7 +103,7 @@ fn last_leg(traced: Trace, mirrors: [Mirror], outcome: Outcome, bounds: space.Bo
   max(usual, to_missed.dot(traced.leaving.frame.forward) * 1.15)
 }
 
-fn Scene.obstacles(self) -> [Obstacle] {
+pub fn Scene.obstacles(self) -> [Obstacle] {
   if @outcome.setup() is some(setup) { setup.obstacles } else { [] }
 }
 
@@ -127,67 +126,10 @@ pub fn Scene.place_all(self, view: View, points: [Vector]) -> List<Point> {
 
 pub fn Scene.draw(self, view: View) -> List<Html> {
   var shapes = mirrors.draw(self, view)
-  shapes.append(@obstacle_shapes(view))
-  if @outcome is :checked(_, found) { shapes.append(@fault_shapes(view, found)) }
-  shapes.append(@width_shapes(view))
+  shapes.append(overlay.draw(self, view))
   shapes.append(beam.draw(self, view))
   shapes.append(mirrors.holes(self, view))  // Neither a mirror nor the beam may hide a hole.
-  shapes.append(@labels(view).map(label => label.draw()))
+  shapes.append(labels.draw(self, view))
   shapes.append(guides.draw(self, view))
   shapes
-}
-
-// A short line leads from the name to a point on a mirror's rim, or on an obstacle's outline.
-data Label { name: Text, at: Point, on_rim: Point }
-
-fn Label.draw(self) -> Html {
-  leader = svg.line("leader", [@on_rim, @on_rim.mix(@at, 0.6)])
-  "{leader}{svg.text("label centered", @at + vec2(0.0, 4.0), @name)}"
-}
-
-// Two labels' centers are at least this far apart, one way or the other.
-const label_size = vec2(34.0, 14.0)
-
-// In a crowd, a name with no room is left out, so the mirror that was missed goes first.
-fn Scene.labels(self, view: View) -> List<Label> {
-  order = List.filled_by(@mirrors.size, at => at).sorted_by(at => at != @traced.hits.size)
-  var placed = List<Label>()
-  for at in order {
-    choices = @label_choices(view, at).sorted_by(label => @is_on_neighbor(view, at, label.at))
-    place_label(edit placed, choices)
-  }
-
-  for at in 0..@obstacles().size { place_label(edit placed, @obstacle_label_choices(view, at)) }
-  placed
-}
-
-fn place_label(edit placed: List<Label>, choices: [Label]) {
-  if choices.first_where(label => placed.all(other => is_clear(label.at, other.at))) is some(free) {
-    placed.push(free)
-  }
-}
-
-fn is_clear(a: Point, b: Point) -> Bool { ((a - b) / label_size).max_abs_component() >= 1.0 }
-
-// Returns places around a mirror, starting behind it, where the beam isn't.
-fn Scene.label_choices(self, view: View, at: Int) -> List<Label> {
-  rim = @place_all(view, outline.rim(@mirrors[at]))
-  labels_around("M{at + 1}", rim, heading_of(view.flatten(@mirrors[at].facing * -1.0)))
-}
-
-fn labels_around(name: Str, outline: [Point], first_heading: Point) -> List<Label> {
-  [0.0, 45.0, -45.0, 90.0, -90.0, 135.0, -135.0, 180.0].map(degrees => {
-    heading = first_heading.rotate(space.direction_from_degrees(degrees))
-    on_rim = outline.max_by(point => point.dot(heading)) else panic("an outline has points")
-    Label { name, at: on_rim + heading * 24.0, on_rim }
-  })
-}
-
-// Whether a name here could be taken for that of the mirror before or after this one.
-fn Scene.is_on_neighbor(self, view: View, at: Int, spot: Point) -> Bool {
-  [at - 1, at + 1].any(beside => {
-    neighbor = @mirrors.get(beside) else return false
-    reach = neighbor.diameter / 2.0 * @pixels_per_mm + label_size.y
-    (spot - @place(view, neighbor.center)).length() < reach
-  })
 }
