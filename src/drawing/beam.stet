@@ -1,7 +1,7 @@
 // Draws the central ray, and the frame that it carries.
 import markup
+import ./scene { Scene, Stretch, View }
 import ./svg
-import ./views { Scene, Stretch, View }
 
 pub fn draw(scene: Scene, view: View) -> List<Html> {
   central_ray(scene, view) + frame_arrows(scene, view)

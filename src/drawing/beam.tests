@@ -1,6 +1,7 @@
 import vectors { vec2, vec3 }
 import ../helpers { is_drawn_at, shapes_in, up_and_over }
-import ./views { drawn, scene_of }
+import ./scene { scene_of }
+import ./views { drawn }
 
 test "each leg shows its own frame" {
   scene = scene_of(up_and_over())

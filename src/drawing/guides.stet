@@ -1,8 +1,8 @@
 // Draws a view's axes and its scale bar, in the panel's lower corners.
 import markup
 import vectors { vec2 }
+import ./scene { Scene, View, panel_size }
 import ./svg
-import ./views { Scene, View, panel_size }
 
 const axis_names = ["x", "y", "z"]
 

@@ -5,8 +5,8 @@ import extra/space
 import ./outline
 import ./overlay
 import ./plane { heading_of }
+import ./scene { Scene, View }
 import ./svg { Point }
-import ./views { Scene, View }
 
 // A short line leads from the name to a point on a mirror's rim, or on an obstacle's outline.
 data Label { name: Text, at: Point, on_rim: Point }

@@ -1,6 +1,7 @@
 import random
 import ../helpers { between, box, fold, mirrors_for, rod, setup_with, shapes_in, up_and_over }
-import ./views { drawn, is_on_panel, scene_of, shown }
+import ./scene { is_on_panel, scene_of }
+import ./views { drawn, shown }
 
 test "mirrors that hide each other both have a label" {
   scene = scene_of(up_and_over())

@@ -3,8 +3,8 @@ import markup
 import vectors { vec2 }
 import ../mirror { Mirror }
 import ./outline
+import ./scene { Scene, View }
 import ./svg
-import ./views { Scene, View }
 
 // The furthest go first, so that nearer ones cover them.
 pub fn draw(scene: Scene, view: View) -> List<Html> {

@@ -1,7 +1,8 @@
 import random
 import vectors { vec3 }
 import ../helpers { any_direction, bowl, is_drawn_at, loops_in, shapes_in, toward }
-import ./views { drawn, is_on_panel, scene_of }
+import ./scene { is_on_panel, scene_of }
+import ./views { drawn }
 
 test "a curved mirror is drawn to its own width and depth, with its backing behind" {
   scene = scene_of([bowl()])

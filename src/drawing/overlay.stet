@@ -7,8 +7,8 @@ import ../leg { Leg }
 import ../solid { Obstacle }
 import ./outline
 import ./plane { heading_of }
+import ./scene { Scene, View }
 import ./svg { Point }
-import ./views { Scene, View }
 
 pub fn draw(scene: Scene, view: View) -> List<Html> {
   var shapes = obstacle_shapes(scene, view)

@@ -4,7 +4,8 @@ import ../helpers {
   any_folds, between, box, fold, is_drawn_at, mirrors_for, rod, setup_with, shapes_in, up_and_over,
 }
 import ../mirror { Mirror }
-import ./views { is_on_panel, scene_of, shown }
+import ./scene { is_on_panel, scene_of }
+import ./views { shown }
 
 test "a box and a rod are drawn in place and numbered in each view, even after a miss" {
   view = each(View.all)

@@ -5,9 +5,10 @@ import vectors { vec2 }
 import ../clearance { Outcome }
 import ../mirror { Mirror }
 import ../path { Trace }
+import ./scene { Scene, View, panel_size }
 import ./summary
 import ./svg { Point }
-import ./views { Scene, View, panel_size }
+import ./views
 
 const gutter = 10.0
 
@@ -19,7 +20,7 @@ table cell_of(view: View) -> Point {
 
 pub fn draw(traced: Trace, mirrors: [Mirror], outcome: Outcome = :not_asked) -> Text {
   scene = Scene.new(traced, mirrors, outcome)
-  panels = View.all.map(view => panel(view.title, cell_of(view), scene.draw(view)))
+  panels = View.all.map(view => panel(view.title, cell_of(view), views.draw(scene, view)))
   summary_panel =
     panel("Image, looking along the beam", vec2(1.0, 0.0), summary.draw(traced, outcome))
   var styles = List<Html>()

@@ -17,7 +17,7 @@ test "each view is under its own title, with the top above the front and the sid
       .first_where(text => text.contains(">{title}<"))
     else panic("it has a panel")
 
-  shapes = text_of(Scene.new(traced, mirrors).draw(view))
+  shapes = text_of(views.draw(Scene.new(traced, mirrors), view))
   expect panel_text.starts_with("transform='translate({corner})'") and panel_text.contains(shapes)
 }
 

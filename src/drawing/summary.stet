@@ -8,8 +8,8 @@ import ../image { Image }
 import ../path { Trace }
 import ../report
 import ./plane
+import ./scene { panel_size }
 import ./svg { Point }
-import ./views { panel_size }
 
 const middle = panel_size.x / 2.0
 const field_radius = 82.0

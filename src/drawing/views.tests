@@ -1,35 +1,12 @@
 import random
-import ../clearance { Setup }
-import ../helpers {
-  Fold, Heading, any_direction, any_folds, between, bowl, box, entering, fold, is_drawn_at,
-  mirrors_for, rod, setup_with, shapes_in, text_of, toward, up_and_over,
-}
+import vectors { vec3 }
+import ../helpers { any_direction, between, bowl, rod, setup_with, shapes_in, text_of, up_and_over }
+import ../mirror { Mirror }
+import ./scene { is_on_panel, panel_size, scene_of }
 
-pub fn scene_of(mirrors: [Mirror], setup: Setup? = none) -> Scene {
-  traced = path.follow(entering(), mirrors)
-  Scene.new(traced, mirrors, Outcome.of(traced, setup))
-}
-
-pub fn shown(scene: Scene, view: View) -> Text { text_of(scene.draw(view)) }
+pub fn shown(scene: Scene, view: View) -> Text { text_of(draw(scene, view)) }
 
 pub fn drawn(mirrors: [Mirror], view: View) -> Text { shown(scene_of(mirrors), view) }
-
-test "each view looks along its own axis" {
-  expect View.all.map(view => view.flatten(vec3(1.0, 2.0, 3.0)))
-    == [vec2(1.0, -2.0), vec2(1.0, -3.0), vec2(2.0, -3.0)]
-  expect View.all.map(view => view.toward_reader())
-    == [vec3(0.0, 0.0, 1.0), vec3(0.0, -1.0, 0.0), vec3(1.0, 0.0, 0.0)]
-}
-
-test "the whole layout is inside the margins" (headings: List<Heading>, view: View) {
-  mirrors = mirrors_for(headings.map(heading => Fold { to: heading.direction(), curvature: 0.05 }))
-  scene = scene_of(mirrors)
-  for point in [entering().position, scene.end] + mirrors.flat_map(outline.rim) {
-    place = scene.place(view, point)
-    expect margin - 0.01 <= place.x <= panel_size.x - margin + 0.01
-    expect margin - 0.01 <= place.y <= panel_size.y - margin + 0.01
-  }
-}
 
 test "a lost ray is dashed, and the mirrors from the miss on are marked" {
   view = each(View.all)
@@ -50,10 +27,6 @@ test "neither a nearer mirror nor the beam hides a hole, and a tiny one is a dot
   expect shapes_in(drawing, "hole").size + shapes_in(drawing, "pinhole").size == 1
 }
 
-pub fn is_on_panel(point: Point) -> Bool {
-  0.0 <= point.x <= panel_size.x and 0.0 <= point.y <= panel_size.y
-}
-
 test "every line and polygon of a view is on its panel" (seed: u64, view: View) {
   var rng = random.new(seed), mirrors = List<Mirror>()
   for _ in 0..=rng.below(2) {
@@ -68,20 +41,6 @@ test "every line and polygon of a view is on its panel" (seed: u64, view: View) 
   for class in classes {
     expect shapes_in(drawing, class).all(points => points.all(is_on_panel))
   }
-}
-
-test "a lost ray is drawn past the mirror that it missed" {
-  aside = [Mirror { ..bowl(), center: vec3(100.0, 40.0, 0.0) }]
-  expect scene_of(aside).end.x > 100.0
-}
-
-test "the last leg ends at the exit length, but a lost ray ends where it did" {
-  setup = setup_with(0.0, [box([900.0; 3], [901.0; 3])], 7.0)
-  through = scene_of(up_and_over(), setup)
-  expect (through.end - vec3(100.0, 7.0, 100.0)).length() <= 1e-9
-
-  mirrors = up_and_over().reversed()
-  expect scene_of(mirrors, setup).end == scene_of(mirrors).end
 }
 
 test "a scene that's only a point is drawn" {
