@@ -3,7 +3,7 @@
 import extra/space
 import ./frame { Vector }
 import ./leg { Leg }
-import ./mirror
+import ./mirror { Circle }
 import ./path { Hit }
 
 // A beam has no footprint if it runs along those planes, or comes from behind them.
@@ -13,28 +13,28 @@ pub fn exists(hit: Hit) -> Bool {
 
 // Returns half the mirror's diameter, less the footprint's greatest distance from its axis.
 pub fn margin(arriving: Leg, hit: Hit) -> F64 {
-  radius = hit.mirror.diameter / 2.0
-  (middle, a, b) = ellipse(arriving, hit, radius)
-  radius - reach(middle, a, b)
+  rim = hit.mirror.outer_rim()
+  (middle, a, b) = ellipse(arriving, hit, rim)
+  rim.radius - reach(middle, a, b)
 }
 
 // Returns the footprint's least distance from the mirror's axis, less half the hole's diameter.
 pub fn hole_margin(arriving: Leg, hit: Hit) -> F64 {
-  radius = hit.mirror.hole_diameter / 2.0
-  (middle, a, b) = ellipse(arriving, hit, radius)
-  approach(middle, a, b) - radius
+  rim = hit.mirror.hole_rim()
+  (middle, a, b) = ellipse(arriving, hit, rim)
+  approach(middle, a, b) - rim.radius
 }
 
 // Returns middle, a and b, where the footprint's edge is middle + a * cos(t) + b * sin(t) from the
-// mirror's axis, in the plane of a rim that has this radius.
-fn ellipse(arriving: Leg, hit: Hit, radius: F64) -> (Vector, Vector, Vector) {
+// mirror's axis, in the plane of this rim.
+fn ellipse(arriving: Leg, hit: Hit, rim: Circle) -> (Vector, Vector, Vector) {
   (a, b) = arriving.section_at(arriving.length)
   facing = hit.mirror.facing
   to_hit = hit.contact.point - hit.mirror.center
 
   // The hit's height comes from the curvature, since a grazing beam would magnify the rounding in
   // its coordinates. So on a flat mirror, it's exactly 0.
-  above_rim = hit.mirror.curvature * to_hit.length_squared() / 2.0 - hit.mirror.sag(radius)
+  above_rim = hit.mirror.curvature * to_hit.length_squared() / 2.0 - rim.sag
   (slid(to_hit, above_rim, hit), slid(a, a.dot(facing), hit), slid(b, b.dot(facing), hit))
 }
 

@@ -44,7 +44,18 @@ pub fn Mirror.sag(self, from_axis: F64) -> F64 {
 
 pub fn Mirror.has_hole(self) -> Bool { @hole_diameter > 0.0 }
 
-pub fn Mirror.rim_center(self) -> Vector { @center + @facing * @sag(@diameter / 2.0) }
+// A circle on the surface, around the axis. Its plane is `sag` in front of the mirror's center.
+pub data Circle { center: Vector, radius: F64, sag: F64 }
+
+pub fn Mirror.outer_rim(self) -> Circle { @circle(@diameter / 2.0) }
+
+// With no hole, this is just the mirror's center.
+pub fn Mirror.hole_rim(self) -> Circle { @circle(@hole_diameter / 2.0) }
+
+fn Mirror.circle(self, radius: F64) -> Circle {
+  sag = @sag(radius)
+  Circle { center: @center + @facing * sag, radius, sag }
+}
 
 // Returns a point's distance from the axis.
 pub fn Mirror.off_center(self, point: Vector) -> F64 {
@@ -114,9 +125,10 @@ pub fn Mirror.why_missed(self, origin: Vector, forward: Direction) -> Miss {
   if slope.abs() < least_cosine { return :never_reached }
 
   // A tilted mirror that's off to one side can be ahead, though the ray heads away from its plane.
-  to_plane = (@rim_center() - origin).dot(@facing) / slope
+  rim = @outer_rim()
+  to_plane = (rim.center - origin).dot(@facing) / slope
   is_ahead = to_plane >= 0.0 or (@center - origin).dot(forward) > 0.0
-  excess = (origin + forward * to_plane - @rim_center()).length() - @diameter / 2.0
+  excess = (origin + forward * to_plane - rim.center).length() - rim.radius
   if is_ahead and excess > @slack(origin) { :outside_rim(excess) } else { :never_reached }
 }
 
@@ -174,7 +186,10 @@ pub fn Mirror.slack(self, origin: Vector) -> F64 {
 
 // Returns the straight distance from the center to the rim. The mirror is the part of its plane or
 // sphere that's no further off than that.
-pub fn Mirror.reach(self) -> F64 { (@diameter / 2.0).hypot(@sag(@diameter / 2.0)) }
+pub fn Mirror.reach(self) -> F64 {
+  rim = @outer_rim()
+  rim.radius.hypot(rim.sag)
+}
 
 // Going by way of the center only adds rounding.
 proof fn stays_on_ray(origin: Vector, center: Vector, forward: Direction, to_nearest: F64, t: F64) {

@@ -31,7 +31,7 @@ test "the rim counts as a hit, even where its coordinate is rounded" {
 
 test "the allowance for rounding doesn't stretch the steep wall of a bowl" {
   bowl = Mirror { ..dish(0.09999965221522486, 20.0), center: vec3(1e6, 0.0, 0.0) }
-  rim = bowl.rim_center() + vec3(10.0, 0.0, 0.0)
+  rim = bowl.outer_rim().center + vec3(10.0, 0.0, 0.0)
   expect bowl.miss(rim + vec3(-50.0, 0.0, 50.0), toward(1.0, 0.0, -1.0)) is none
   expect bowl.miss(rim + vec3(-50.0, 0.0, 50.000001), toward(1.0, 0.0, -1.0)) is not none
 }

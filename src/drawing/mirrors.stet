@@ -22,12 +22,12 @@ fn mirror_shape(scene: Scene, view: View, at: Int) -> Html {
     .map(piece => svg.line("profile", scene.place_all(view, piece)))
 
   // The backing is a few pixels behind the deepest part of the face, to show which side reflects.
-  depth = max(drawn.sag(drawn.diameter / 2.0), 0.0) * scene.pixels_per_mm + 3.0
+  depth = max(drawn.outer_rim().sag, 0.0) * scene.pixels_per_mm + 3.0
   shift = view.flatten(drawn.facing) * depth
   backing = svg.pierced(
     "backing",
     rim.map(point => point - shift),
-    outline.bore(drawn, drawn.rim_center()).map(point => scene.place(view, point) - shift),
+    outline.backing_hole(drawn).map(point => scene.place(view, point) - shift),
   )
 
   is_face_seen = drawn.facing.dot(view.toward_reader()) >= 0.0

@@ -1,33 +1,33 @@
 // The lines that a mirror is drawn with, as points in space.
 import ../frame { Vector }
-import ../mirror { Mirror }
+import ../mirror { Circle, Mirror }
 import ./plane
 
-pub fn rim(drawn: Mirror) -> List<Vector> {
-  circle(drawn.rim_center(), drawn.facing, drawn.diameter)
-}
+pub fn rim(drawn: Mirror) -> List<Vector> { around(drawn.outer_rim(), drawn.facing) }
 
+// Returns no points if there's no hole.
 pub fn hole_rim(drawn: Mirror) -> List<Vector> {
-  bore(drawn, drawn.center + drawn.facing * drawn.sag(drawn.hole_diameter / 2.0))
+  if drawn.has_hole() { around(drawn.hole_rim(), drawn.facing) } else { [] }
 }
 
-// Returns the hole's outline around a point of the axis, or no points if there's no hole.
-pub fn bore(drawn: Mirror, middle: Vector) -> List<Vector> {
-  if drawn.has_hole() { circle(middle, drawn.facing, drawn.hole_diameter) } else { [] }
+// The backing is drawn as a flat copy of the outer rim, so its hole is cut in that rim's plane.
+pub fn backing_hole(drawn: Mirror) -> List<Vector> {
+  if not drawn.has_hole() { return [] }
+
+  around(Circle { ..drawn.outer_rim(), radius: drawn.hole_rim().radius }, drawn.facing)
 }
 
-fn circle(middle: Vector, axis: Vector, diameter: F64) -> List<Vector> {
+fn around(circle: Circle, axis: Vector) -> List<Vector> {
   first = axis.unit_perpendicular() else panic("a mirror faces some way")
   second = axis.cross(first)
   plane.circle.map(turn => {
-    offset = turn * (diameter / 2.0)
-    middle + first * offset.x + second * offset.y
+    offset = turn * circle.radius
+    circle.center + first * offset.x + second * offset.y
   })
 }
 
-// A mirror that's flat, or seen face on, has one piece with no points. That's written as an empty
-// line, which shows nothing. With no pieces, the picture would be the same but not the file's
-// bytes.
+// A mirror that's flat, or seen face on, has one piece with no points. That's saved as an empty
+// line, which shows nothing. With `[]`, a drawing would look the same, but its bytes would change.
 const no_curve: List<List<Vector>> = [[]]
 
 // Returns the section of a curved mirror that shows its curve best, in two pieces if there's a
@@ -36,7 +36,7 @@ pub fn profile(drawn: Mirror, toward_reader: Vector) -> List<List<Vector>> {
   if drawn.curvature == 0.0 { return no_curve }
 
   sideways = frame.direction_of(drawn.facing.cross(toward_reader)) else return no_curve
-  (inner, outer) = (drawn.hole_diameter / 2.0, drawn.diameter / 2.0)
+  (inner, outer) = (drawn.hole_rim().radius, drawn.outer_rim().radius)
 
   // Rounding mustn't step past a hemisphere's rim, where there's no sag.
   half = List.filled_by(7, step => min(inner + F64(step) / 6.0 * (outer - inner), outer))

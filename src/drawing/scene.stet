@@ -51,7 +51,7 @@ pub fn Scene.new(traced: Trace, mirrors: [Mirror], outcome: Outcome = :not_asked
   var bounds = space.Bounds.from_points([traced.entering.position])
   for each_mirror in mirrors {
     // A curved face and its backing lie between the rim and a copy of it around the center.
-    to_center = each_mirror.center - each_mirror.rim_center()
+    to_center = each_mirror.center - each_mirror.outer_rim().center
     for point in outline.rim(each_mirror) {
       bounds = bounds.expand_to_point(point).expand_to_point(point + to_center)
     }
