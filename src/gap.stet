@@ -3,11 +3,13 @@
 // The distance and the width are both convex along the leg, but their difference can dip more than
 // once. So the search halves the leg, and drops a part only when it can't hold a smaller gap.
 //
-// The distance to a drilled mirror is convex only outside its bore. But it never falls faster than
-// the distance from the axis grows, and the sum of the two is convex everywhere. So for a part that
-// may enter the bore, the search takes the distance from the axis as added to both terms.
+// The distance to a drilled mirror is convex only outside its bore, which is the endless cylinder
+// that the hole is drilled along. But it never falls faster than the distance from the axis grows,
+// and the sum of the two is convex everywhere. So for a part that may enter the bore, the search
+// takes the distance from the axis as added to both terms.
 import ./leg { Leg }
-import ./solid { Bore, Solid }
+import ./mirror { Mirror }
+import ./solid { Solid }
 
 // Returns the least gap. If that isn't below `ceiling`, it may return a greater one, and is
 // quicker.
@@ -39,7 +41,7 @@ fn least_between(
   // Over one half, the distance is above the other half's chord, extended, and the width is below
   // its own chord. So the gap is at least the middle's, or else the end's less this bend.
   var bend = from.distance + to.distance - 2.0 * middle.distance
-  if solid.bore is some(bore) { bend += bore_bend(leg, bore, from.along, to.along) }
+  if solid.drilled() is some(drilled) { bend += bore_bend(leg, drilled, from.along, to.along) }
   if bend <= tolerance(leg, solid, to.along) { return found }
 
   if from.gap - bend < min(found, ceiling) {
@@ -54,12 +56,12 @@ fn least_between(
 }
 
 // Returns the bend in the distance from a hole's axis, or 0 if this part stays out of the bore.
-fn bore_bend(leg: Leg, bore: Bore, from: F64, to: F64) -> F64 {
-  first = bore.from_axis(leg.point_at(from))
-  middle = bore.from_axis(leg.point_at((from + to) / 2.0))
-  last = bore.from_axis(leg.point_at(to))
+fn bore_bend(leg: Leg, drilled: Mirror, from: F64, to: F64) -> F64 {
+  first = drilled.off_center(leg.point_at(from))
+  middle = drilled.off_center(leg.point_at((from + to) / 2.0))
+  last = drilled.off_center(leg.point_at(to))
   bend = first + last - 2.0 * middle
-  if min(middle, min(first, last) - bend) < bore.radius { bend } else { 0.0 }
+  if min(middle, min(first, last) - bend) < drilled.hole_rim().radius { bend } else { 0.0 }
 }
 
 // This has to be above the rounding in a distance, or a leg that runs beside a solid would be split

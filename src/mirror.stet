@@ -42,6 +42,17 @@ pub fn Mirror.sag(self, from_axis: F64) -> F64 {
   sine * from_axis / (1.0 + (1.0 - sine * sine).sqrt())
 }
 
+// Returns the size of the sag, for the solid that other legs have to clear.
+//
+// The two have to round differently. Rounding a hemisphere's curvature can take 1e-8 of its radius
+// off its sag. `sag` keeps that, so that the rim lies on the very sphere that's traced. This gives
+// the whole depth, so that a gap doesn't overstate the room.
+pub fn Mirror.depth(self, from_axis: F64) -> F64 {
+  rounded = @curvature.abs() * from_axis
+  sine = if rounded >= 1.0 - F64.epsilon() { 1.0 } else { rounded }
+  sine * from_axis / (1.0 + ((1.0 - sine) * (1.0 + sine)).sqrt())
+}
+
 pub fn Mirror.has_hole(self) -> Bool { @hole_diameter > 0.0 }
 
 // A circle on the surface, around the axis. Its plane is `sag` in front of the mirror's center.

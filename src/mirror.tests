@@ -49,6 +49,13 @@ test "off its center, a curved mirror is met on the sphere" {
   expect dish(sign / 5.0, 8.0).sag(3.0).is_near(sign, 1e-12)
 }
 
+test "a hemisphere's depth is whole, while its sag follows the rounded curvature" {
+  radius = 49.0 * 1048576.0
+  hemisphere = dish(each(1.0, -1.0) / radius, 2.0 * radius)
+  expect hemisphere.depth(radius) == radius
+  expect 1e-8 < 1.0 - hemisphere.sag(radius).abs() / radius < 2e-8
+}
+
 test "a nearly flat mirror a long way off is met accurately" {
   contact = dish(1e-15).meet(vec3(3.0, 0.0, 1e9), down()) else panic("it's hit")
   expect is_near(contact.point, vec3(3.0, 0.0, 4.5e-15), 1e-20)

@@ -12,28 +12,20 @@ pub type Obstacle = box(space.Bounds<F64>) | rod(Rod)
 pub data Rod { from: Vector, to: Vector, diameter: F64 }
 
 // A mirror's face, filled in to its rim's plane, less its hole. It's a disk if the mirror is flat.
+// The other fields save working them out for every point of the search.
 data Cap {
-  center: Vector,
-  axis: Vector,    // From the center toward the rim's plane.
-  curvature: F64,  // Never negative.
-  radius: F64,
-  depth: F64,
-  hole_radius: F64,
+  mirror: Mirror,
+  side: F64,        // It's -1 for a convex mirror, which is a concave one turned over, or else 1.
+  depth: F64,       // The height of the rim's plane, on that side of the center.
   hole_depth: F64,  // The hole's wall runs from this height up to `depth`.
 }
 
-// The cylinder that a hole is drilled along, taken as endless.
-pub data Bore { center: Vector, axis: Vector, radius: F64 }
-
-pub fn Bore.from_axis(self, point: Vector) -> F64 { frame.across(point - @center, @axis).length() }
-
-type Shape = obstacle(Obstacle) | cap(Cap)
+type Shape = obstacle(Obstacle) | whole(Cap) | drilled(Cap)
 
 pub type Solid {
   shape: Shape,
   // About its largest coordinate, which says how much rounding to expect.
   pub readonly extent: F64,
-  pub readonly bore: Bore? = none,
 }
 
 pub fn Solid.of_obstacle(obstacle: Obstacle) -> Solid {
@@ -43,31 +35,23 @@ pub fn Solid.of_obstacle(obstacle: Obstacle) -> Solid {
 }
 
 pub fn Solid.of_mirror(mirror: Mirror) -> Solid {
-  (radius, hole_radius) = (mirror.diameter / 2.0, mirror.hole_diameter / 2.0)
-  curvature = mirror.curvature.abs()
+  radius = mirror.outer_rim().radius
   cap = Cap {
-    center: mirror.center,
-    axis: mirror.facing * 1.0.copysign(mirror.curvature),
-    curvature,
-    radius,
-    depth: depth_at(radius, curvature),
-    hole_radius,
-    hole_depth: depth_at(hole_radius, curvature),
+    mirror,
+    side: 1.0.copysign(mirror.curvature),
+    depth: mirror.depth(radius),
+    hole_depth: mirror.depth(mirror.hole_rim().radius),
   }
 
-  bore = Bore { center: cap.center, axis: cap.axis, radius: hole_radius }
   Solid {
-    shape: :cap(cap),
+    shape: if mirror.has_hole() { :drilled(cap) } else { :whole(cap) },
     extent: mirror.center.max_abs_component() + radius,
-    bore: if mirror.has_hole() { bore } else { none },
   }
 }
 
-// This is the sag, with more care near a hemisphere. There, one rounding of the sine would take
-// 1e-8 of the radius off it.
-fn depth_at(radius: F64, curvature: F64) -> F64 {
-  sine = if curvature * radius >= 1.0 - F64.epsilon() { 1.0 } else { curvature * radius }
-  sine * radius / (1.0 + ((1.0 - sine) * (1.0 + sine)).sqrt())
+// Returns the mirror, if this is one that has a hole.
+pub fn Solid.drilled(self) -> read Mirror? {
+  if @shape is :drilled(cap) { cap.mirror } else { none }
 }
 
 pub fn Obstacle.bounds(self) -> space.Bounds<F64> {
@@ -82,7 +66,7 @@ pub fn Solid.distance_to(self, point: Vector) -> F64 {
   match @shape {
     :obstacle(:box(bounds)) => (point - bounds.closest_point(point)).length()
     :obstacle(:rod(rod)) => rod.distance_to(point)
-    :cap(cap) => cap.distance_to(point)
+    :whole(cap) | :drilled(cap) => cap.distance_to(point)
   }
 }
 
@@ -92,28 +76,30 @@ fn Rod.distance_to(self, point: Vector) -> F64 {
 }
 
 fn Cap.distance_to(self, point: Vector) -> F64 {
-  offset = point - @center
-  height = offset.dot(@axis)
-  from_axis = frame.across(offset, @axis).length()
+  (radius, hole_radius) = (@mirror.outer_rim().radius, @mirror.hole_rim().radius)
+  offset = point - @mirror.center
+  from_axis = @mirror.off_center(point)
+  height = offset.dot(@mirror.facing) * @side
+  curvature = @mirror.curvature.abs()
 
   // This is the point from the sphere's center, in radii. In line with the hole, or inside the cone
   // from there through the hole's rim, the hole's wall is nearest.
-  scaled = vec2(@curvature * from_axis, 1.0 - @curvature * height)
-  is_in_cone = from_axis * (1.0 - @curvature * @hole_depth) < scaled.y * @hole_radius
-  if @hole_radius > 0.0 and (from_axis < @hole_radius or is_in_cone) {
+  scaled = vec2(curvature * from_axis, 1.0 - curvature * height)
+  is_in_cone = from_axis * (1.0 - curvature * @hole_depth) < scaled.y * hole_radius
+  if hole_radius > 0.0 and (from_axis < hole_radius or is_in_cone) {
     past_wall = height - min(max(height, @hole_depth), @depth)
-    return vec2(from_axis - @hole_radius, past_wall).length()
+    return vec2(from_axis - hole_radius, past_wall).length()
   }
 
   if height >= @depth {
-    return vec2(max(from_axis - @radius, 0.0), height - @depth).length()
+    return vec2(max(from_axis - radius, 0.0), height - @depth).length()
   }
 
   // Outside the cone through the outer rim, that rim is nearest.
-  if from_axis * (1.0 - @curvature * @depth) > scaled.y * @radius {
-    return vec2(from_axis - @radius, height - @depth).length()
+  if from_axis * (1.0 - curvature * @depth) > scaled.y * radius {
+    return vec2(from_axis - radius, height - @depth).length()
   }
 
   // The distance from the sphere, in a form that stays accurate as the mirror flattens.
-  max((@curvature * offset.length_squared() - 2.0 * height) / (1.0 + scaled.length()), 0.0)
+  max((curvature * offset.length_squared() - 2.0 * height) / (1.0 + scaled.length()), 0.0)
 }
