@@ -85,13 +85,21 @@ pub fn check(traced: Trace, setup: Setup) -> Clearance? {
 
     ends = mirrors[max(at - 1, 0)..min(at + 1, mirrors.size)]
     legs.push(
-      nearest_to(run, things, thing => thing is :mirror(index) and ends.has(mirrors[index - 1]))
+      nearest_to(
+        run,
+        things,
+        thing => thing is :mirror(index) and is_at_end(mirrors[index - 1], ends),
+      )
     )
     if traced.hits.get(at) is some(hit) { rims.push(rim_at(run, hit)) }
   }
 
   Clearance { legs, rims, is_too_wide: followed.size <= mirrors.size }
 }
+
+// This is the double-pass rule. A leg needn't clear the mirrors at its ends, wherever else in the
+// layout they're listed.
+fn is_at_end(listed: Mirror, ends: [Mirror]) -> Bool { ends.any(end => listed.is_same_as(end)) }
 
 fn rim_at(arriving: Leg, hit: Hit) -> Rim {
   // It passes just if the beam has a footprint, spills neither over the outer rim nor into a hole,

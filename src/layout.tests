@@ -215,5 +215,5 @@ test "a mirror is listed again only if its numbers are the same" {
   mirrors = parse(
     sample.replace(`"mirrors": [`, `"mirrors": [{"position": [1e2, 0, 0], ` + again + "},")
   ).mirrors
-  expect (mirrors[0] == mirrors[1]) == is_same
+  expect mirrors[0].is_same_as(mirrors[1]) == is_same
 }

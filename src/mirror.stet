@@ -15,10 +15,20 @@ pub data Mirror {
   diameter: F64,
   curvature: F64,  // One over the radius of curvature. It's positive for a concave mirror.
   hole_diameter: F64 = 0.0,  // It's drilled along the axis. At 0 there's no hole.
+  listed_tilt: (F64, F64)? = none,  // The azimuth and elevation, as the layout gave them.
+}
 
-  // The azimuth and elevation as the layout gave them. Two mirrors are equal, and so make a double
-  // pass, only if they were listed with the same numbers.
-  listed_tilt: (F64, F64)? = none,
+// Whether two entries of a layout are one mirror, as in a double pass. That takes the very
+// same numbers, so azimuths of 180 and -180 make two mirrors, though they face the same way.
+pub fn Mirror.is_same_as(self, other: Mirror) -> Bool {
+  claim result == (self == other)  // So a new field can't be left out.
+
+  @center == other.center
+    and @listed_tilt == other.listed_tilt
+    and @facing == other.facing
+    and @diameter == other.diameter
+    and @curvature == other.curvature
+    and @hole_diameter == other.hole_diameter
 }
 
 pub data Contact { point: Vector, normal: Direction, distance: F64 }
