@@ -181,9 +181,9 @@ test "a speck anywhere in the beam is never clear, whatever else is near" (seed:
   legs = leg.follow(traced, diameter, 300.0)
   at = rng.below(legs.size)
   along = rng.float() * legs[at].length
-  (a, b) = legs[at].section_at(along)
+  section = legs[at].section_at(along)
   turn = space.direction(between(edit rng, 0.0, 7.0))
-  spot = legs[at].point_at(along) + a * turn.x + b * turn.y
+  spot = legs[at].point_at(along) + section.first * turn.x + section.second * turn.y
 
   var obstacles = List.filled_by(3, _ => {
     center = spot + any_direction(edit rng) * between(edit rng, 5.0, 40.0)

@@ -1,5 +1,6 @@
 import random
 import vectors { vec3 }
+import extra/space
 import ./helpers { any_direction, any_folds, between, entering, fold, mirrors_for, toward }
 import ./frame { Frame }
 import ./mirror { Mirror }
@@ -34,40 +35,6 @@ test "a grazing beam's footprint is long" {
   expect margin_on(grazed, 0.5).is_near(250_000.0, 1e-6)
 }
 
-test "no point around an ellipse is beyond its reach, and one is at it" (parts: [i8; 6]) {
-  [middle, a, b] =
-    [0, 2, 4].map(at => vec3(F64(parts[at]), F64(parts[at + 1]), 0.0)) else panic("there are three")
-  sampled = List
-      .filled_by(3600, step => (F64(step) / 10.0).to_radians())
-      .map(turn => (middle + a * turn.cos() + b * turn.sin()).length())
-      .max()
-    else panic("there are samples")
-  expect -1e-9 <= reach(middle, a, b) - sampled <= 2e-4
-}
-
-test "no point of an ellipse is nearer than its approach, and one is that near" (parts: [i8; 6]) {
-  [middle, a, b] =
-    [0, 2, 4].map(at => vec3(F64(parts[at]), F64(parts[at + 1]), 0.0)) else panic("there are three")
-
-  // The model finds the widest gap between the axis and a line that has the ellipse behind it.
-  widest = List
-      .filled_by(36_000, step => space.direction_from_degrees(F64(step) / 100.0))
-      .map(way => way.dot(middle.xy()) - way.dot(a.xy()).hypot(way.dot(b.xy())))
-      .max()
-    else panic("there are samples")
-  expect -1e-9 <= approach(middle, a, b) - max(widest, 0.0) <= 0.04
-}
-
-test "a footprint that's only a line covers no more than that line" (seed: u64) {
-  var rng = random.new(seed)
-  along = any_direction(edit rng)
-  aside = along.cross(any_direction(edit rng)).normalize_or_zero()
-  (a, b) = (along * 3.0, along * -4.0)
-  expect approach(along * 7.0, a, b).is_near(2.0, 1e-9)
-  expect approach(along * 2.0, a, b).is_near(0.0, 1e-9)
-  expect approach(along * 2.0 + aside * 1.5, a, b).is_near(1.5, 1e-9)
-}
-
 test "at 45°, the footprint nears the hole by its long axis or its short one, or covers it" {
   tilted = Mirror { ..mirrors_for([fold(0.0, 0.0, 1.0)])[0], hole_diameter: 2.0 }
   (center, nearest) = each(
@@ -82,13 +49,13 @@ test "at 45°, the footprint nears the hole by its long axis or its short one, o
 // Returns how far from the axis the rays around the beam's edge cross the plane of a rim that has
 // this radius.
 fn crossings(arriving: Leg, hit: Hit, radius: F64) -> List<F64> {
-  (a, b) = arriving.section_at(arriving.length)
+  section = arriving.section_at(arriving.length)
   (forward, facing) = (hit.arriving.frame.forward, hit.mirror.facing)
   sphere = 1.0 / hit.mirror.curvature
   on_axis = hit.mirror.center + facing * (sphere * (1.0 - (1.0 - (radius / sphere).powi(2)).sqrt()))
   List.filled_by(3600, step => {
     turn = (F64(step) / 10.0).to_radians()
-    start = hit.arriving.position + a * turn.cos() + b * turn.sin()
+    start = hit.arriving.position + section.first * turn.cos() + section.second * turn.sin()
     (start + forward * ((on_axis - start).dot(facing) / forward.dot(facing)) - on_axis).length()
   })
 }

@@ -1,6 +1,7 @@
 // The straight runs of the beam, and its cross-section along each, to first order.
 import vectors { Vec2, vec2 }
 import extra/space
+import ./ellipse { Ellipse }
 import ./frame { Vector }
 import ./path { Beam, Hit, Trace }
 
@@ -32,18 +33,21 @@ pub type Leg {
 
 pub fn Leg.point_at(self, along: F64) -> Vector { @start.position + @start.frame.forward * along }
 
-// Returns a and b, where the cross-section's edge is a * cos(t) + b * sin(t) from the central ray.
-pub fn Leg.section_at(self, along: F64) -> (Vector, Vector) {
-  (a, b) = (@edges[0].offset_at(along), @edges[1].offset_at(along))
-  carried = @start.frame
-  (carried.up * a.x + carried.right * a.y, carried.up * b.x + carried.right * b.y)
+// Returns the beam's cross-section, with the central ray as the origin.
+pub fn Leg.section_at(self, along: F64) -> Ellipse {
+  Ellipse { first: @radius_to(@edges[0], along), second: @radius_to(@edges[1], along) }
 }
 
-// Returns the cross-section's longest axis. That's a norm of a linear function, so it's convex
-// along the leg.
+fn Leg.radius_to(self, edge: EdgeRay, along: F64) -> Vector {
+  offset = edge.offset_at(along)
+  @start.frame.up * offset.x + @start.frame.right * offset.y
+}
+
+// Returns the cross-section's longest axis, from its two radii in the frame's own terms. That's a
+// norm of a linear function, so it's convex along the leg.
 pub fn Leg.width_at(self, along: F64) -> F64 {
-  (a, b) = (@edges[0].offset_at(along), @edges[1].offset_at(along))
-  (a + b.perpendicular()).length() + (a - b.perpendicular()).length()
+  (first, second) = (@edges[0].offset_at(along), @edges[1].offset_at(along))
+  (first + second.perpendicular()).length() + (first - second.perpendicular()).length()
 }
 
 // Holds the whole beam, since a convex width can't bulge past what it is at the ends.

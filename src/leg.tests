@@ -49,7 +49,7 @@ test "the cross-section and its width are those of real rays around the central 
   mirrors = mirrors_for(any_folds(edit rng))
   last = follow(path.follow(entering(), mirrors), 2.0, 300.0)[mirrors.size]
   along = rng.float() * last.length
-  (a, b) = last.section_at(along)
+  section = last.section_at(along)
   width = last.width_at(along)
 
   var furthest = 0.0
@@ -64,7 +64,11 @@ test "the cross-section and its width are those of real rays around the central 
     }) else panic("there are two")
 
     edge = (one - other) / 2e-4
-    expect is_near(edge, a * turn.cos() + b * turn.sin(), 1e-4 * (1.0 + width))
+    expect is_near(
+      edge,
+      section.first * turn.cos() + section.second * turn.sin(),
+      1e-4 * (1.0 + width),
+    )
     furthest = max(furthest, edge.length())
   }
 

@@ -5,18 +5,18 @@
 import math { tau }
 import vectors { Vec2 }
 import extra/space
+import ./ellipse { Ellipse }
 import ./frame { Vector }
 import ./path { Hit }
 
-// The rays arrive parallel, with a cross-section as `Leg.section_at` gives it. The answer only
+// The rays arrive parallel, with this cross-section around the central one. The answer only
 // means something if the rim's margin passes. Any hole counts as filled.
-pub fn strikes_again(hit: Hit, section: (Vector, Vector)) -> Bool {
+pub fn strikes_again(hit: Hit, section: Ellipse) -> Bool {
   if hit.mirror.curvature <= 0.0 { return false }
 
   // The rim counts as a hit, as it does for the trace.
   slack = hit.mirror.slack(hit.arriving.position)
-  (a, b) = section
-  not stays_above(slack, turn => overshoot(hit, a * turn.x + b * turn.y))
+  not stays_above(slack, turn => overshoot(hit, section.radius_at(turn)))
 }
 
 // Reflects the ray at this offset from the central one, and follows it until it meets the mirror's

@@ -5,7 +5,8 @@ import ./mirror { Mirror }
 
 fn round_beam_strikes_again(only: Mirror, diameter: F64) -> Bool {
   hit = path.follow(entering(), [only]).hits[0]
-  strikes_again(hit, (vec3(0.0, diameter / 2.0, 0.0), vec3(0.0, 0.0, diameter / 2.0)))
+  radius = diameter / 2.0
+  strikes_again(hit, Ellipse { first: vec3(0.0, radius, 0.0), second: vec3(0.0, 0.0, radius) })
 }
 
 fn square_on(radius: F64) -> Mirror {
@@ -53,11 +54,15 @@ test "a ray that would come back to the hole strikes again" {
 }
 
 // Returns what becomes of real rays around the edge of a beam along x.
-fn fates_around(bowl: Mirror, a: Vector, b: Vector, rays: Int) -> List<Fate> {
+fn fates_around(bowl: Mirror, section: Ellipse, rays: Int) -> List<Fate> {
   List.filled_by(rays, at => {
     turn = space.direction(tau * F64(at) / F64(rays))
-    fate_of(real_ray(a * turn.x + b * turn.y, []), bowl)
+    fate_of(real_ray(section.first * turn.x + section.second * turn.y, []), bowl)
   })
+}
+
+fn Ellipse.scaled(self, scale: F64) -> Ellipse {
+  Ellipse { first: @first * scale, second: @second * scale }
 }
 
 fn any_offset(edit rng: Rng) -> Vector { vec3(0.0, rng.float() - 0.5, rng.float() - 0.5) }
@@ -68,21 +73,24 @@ test "a beam of any cross-section strikes again just when one of its real rays d
     drawn = any_curved_mirror(edit rng, real_ray(entering().position, []))
     bowl = Mirror { ..drawn, curvature: drawn.curvature.abs(), hole_diameter: 0.0 }
     hit = path.follow(entering(), [bowl]).hits.first() else continue
-    (a, b) = (any_offset(edit rng), any_offset(edit rng) * rng.float().powi(2))
+    section = Ellipse {
+      first: any_offset(edit rng),
+      second: any_offset(edit rng) * rng.float().powi(2),
+    }
 
     // This finds the size at which it starts to strike again, among those that land whole.
     var size = 64.0, step = 64.0
     for _ in 0..36 {
       step /= 2.0
-      is_too_large = strikes_again(hit, (a * size, b * size))
-        or fates_around(bowl, a * size, b * size, 36).any(fate => fate is :missed | :struck_back)
+      is_too_large = strikes_again(hit, section.scaled(size))
+        or fates_around(bowl, section.scaled(size), 36).any(fate => fate is :missed | :struck_back)
       size += if is_too_large { -step } else { step }
     }
 
     for scale in [size * rng.float(), size * 0.9999, size * 1.0001] {
-      fates = fates_around(bowl, a * scale, b * scale, 2000)
+      fates = fates_around(bowl, section.scaled(scale), 2000)
       if fates.all(fate => fate is :reflected | :struck_twice) {
-        expect strikes_again(hit, (a * scale, b * scale)) == fates.has(:struck_twice)
+        expect strikes_again(hit, section.scaled(scale)) == fates.has(:struck_twice)
       }
     }
   }
