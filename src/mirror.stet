@@ -91,7 +91,7 @@ pub fn Mirror.meet(self, origin: Vector, forward: Direction) -> Contact? {
   }
 
   // The contact is on the ray, to better than the report shows, at any size that a layout allows.
-  claim if result is some(contact) and is_in_reach(origin, @center, contact.distance) {
+  claim if result is some(contact) and is_in_range(origin, @center, contact.distance) {
     frame.is_within(contact.point, origin + forward * contact.distance, 1e-4)
   }
 
@@ -101,7 +101,7 @@ pub fn Mirror.meet(self, origin: Vector, forward: Direction) -> Contact? {
   }
 
   claim if result is some(contact)
-      and is_in_reach(origin, @center, contact.distance)
+      and is_in_range(origin, @center, contact.distance)
       and 0.0 <= @hole_diameter <= @diameter <= 1e9 {
     not (2.0 * distance_from_axis(self, contact.point) < @hole_diameter - 2e-4)
   }
@@ -114,7 +114,7 @@ pub fn Mirror.meet(self, origin: Vector, forward: Direction) -> Contact? {
 // The hole's rim gets the same slack as the outer one, but never enough to close a tiny hole.
 fn Mirror.is_in_hole(self, point: Vector, origin: Vector) -> Bool {
   claim if not result
-      and is_in_reach(origin, @center, 0.0)
+      and is_in_range(origin, @center, 0.0)
       and 0.0 <= @hole_diameter <= @diameter <= 1e9 {
     not (2.0 * distance_from_axis(self, point) < @hole_diameter - 2e-4)
   }
@@ -130,7 +130,7 @@ spec fn distance_from_axis(mirror: Mirror, point: Vector) -> F64 {
 }
 
 // These limits are wider than any leg of a layout, whose centers and diameters are within 1e9 mm.
-spec fn is_in_reach(origin: Vector, center: Vector, distance: F64) -> Bool {
+spec fn is_in_range(origin: Vector, center: Vector, distance: F64) -> Bool {
   frame.is_within(origin, Vec3.zero(), 2e9)
     and frame.is_within(center, Vec3.zero(), 2e9)
     and distance <= 1e10
@@ -159,7 +159,7 @@ pub fn Mirror.why_missed(self, origin: Vector, forward: Direction) -> Miss {
 // a sphere's usual equation, that stays accurate as the mirror flattens.
 fn Mirror.first_contact(self, origin: Vector, forward: Direction) -> Contact? {
   claim if result is some(contact) { contact.distance >= 1e-6 }
-  claim if result is some(contact) and is_in_reach(origin, @center, contact.distance) {
+  claim if result is some(contact) and is_in_range(origin, @center, contact.distance) {
     frame.is_within(contact.point, origin + forward * contact.distance, 1e-4)
   }
 
@@ -178,17 +178,18 @@ fn Mirror.first_contact(self, origin: Vector, forward: Direction) -> Contact? {
 
   sum = slope + cosine_squared.sqrt().copysign(slope)
   roots: List<F64> = if @curvature == 0.0 { [gap / sum] } else { [gap / sum, sum / @curvature] }
-  reach = @reach() + slack
+  furthest = @center_to_rim() + slack
   t = try roots
     .filter(
-      root => to_nearest + root >= least_distance and (nearest + forward * root).length() <= reach
+      root => to_nearest + root >= least_distance
+        and (nearest + forward * root).length() <= furthest
     )
     .min_by(root => root)
 
   offset = nearest + forward * t
   normal =
     frame.direction_of(@facing - offset * @curvature) else panic("the point is on the sphere")
-  prove if is_in_reach(origin, @center, to_nearest + t) {
+  prove if is_in_range(origin, @center, to_nearest + t) {
     frame.is_within(@center + offset, origin + forward * (to_nearest + t), 1e-4)
   } by {
     stays_on_ray(origin, @center, forward, to_nearest, t)
@@ -200,21 +201,21 @@ fn Mirror.first_contact(self, origin: Vector, forward: Direction) -> Contact? {
 // Returns how far rounding may have moved a ray, beside the mirror. It's about 45 times a float's
 // precision, which leaves room for a few earlier reflections.
 pub fn Mirror.slack(self, origin: Vector) -> F64 {
-  claim if is_in_reach(origin, @center, 0.0) and 0.0 <= @diameter <= 1e9 { 0.0 <= result <= 6e-5 }
+  claim if is_in_range(origin, @center, 0.0) and 0.0 <= @diameter <= 1e9 { 0.0 <= result <= 6e-5 }
 
   1e-14 * (origin.max_abs_component() + @center.max_abs_component() + @diameter)
 }
 
 // Returns the straight distance from the center to the rim. The mirror is the part of its plane or
 // sphere that's no further off than that.
-pub fn Mirror.reach(self) -> F64 {
+pub fn Mirror.center_to_rim(self) -> F64 {
   rim = @outer_rim()
   rim.radius.hypot(rim.sag)
 }
 
 // Going by way of the center only adds rounding.
 proof fn stays_on_ray(origin: Vector, center: Vector, forward: Direction, to_nearest: F64, t: F64) {
-  require is_in_reach(origin, center, to_nearest + t), to_nearest + t >= 0.0
+  require is_in_range(origin, center, to_nearest + t), to_nearest + t >= 0.0
   require identical(to_nearest, (center - origin).dot(forward))
   claim frame.is_within(
     center + (origin - center + forward * to_nearest + forward * t),

@@ -40,7 +40,7 @@ fn overshoot(hit: Hit, offset: Vector) -> F64 {
 
   // A margin that passes lets the edge land just past the rim. There it stands for the rays that
   // land on the rim, so the mirror is taken to reach that far.
-  again.length() - max(hit.mirror.reach(), landed.length())
+  again.length() - max(hit.mirror.center_to_rim(), landed.length())
 }
 
 // The overshoot has only a few dips around a beam's edge, so each one spans several of these.
