@@ -6,7 +6,7 @@
 import vectors { Vec2, vec2 }
 import extra/space
 import ./frame { Frame, Vector }
-import ./path { Hit, Trace }
+import ./path { Hit, Incidence, Trace }
 
 // A beam whose focus is further off than this, in millimeters, counts as collimated.
 const farthest_focus = 1e9
@@ -45,7 +45,7 @@ pub fn focal_lengths(hit: Hit) -> FocalLengths? {
   if hit.mirror.curvature == 0.0 { return none }
 
   on_axis = 0.5 / hit.mirror.curvature
-  cosine = hit.contact.normal.dot(hit.leaving.frame.forward)
+  cosine = hit.incidence().cosine
   FocalLengths { tangential: on_axis * cosine, sagittal: on_axis / cosine }
 }
 
@@ -86,11 +86,7 @@ spec fn keeps_limits(found: Focus) -> Bool {
 data Wavefront { axis: Vec2<F64>, to_foci: [F64; 2] }
 
 fn Wavefront.reflect(edit self, hit: Hit) {
-  // The normal leans along the tangential direction, by the sine of the angle of incidence.
-  carried = hit.leaving.frame
-  normal = hit.contact.normal
-  cosine = normal.dot(carried.forward)
-  lean = vec2(normal.dot(carried.up), normal.dot(carried.right))
+  Incidence { cosine, lean } = hit.incidence()
   along = lean.dot(@axis)
   across = lean.dot(@axis.perpendicular())
 

@@ -3,7 +3,7 @@ import vectors { Vec2, vec2 }
 import extra/space
 import ./ellipse { Ellipse }
 import ./frame { Vector }
-import ./path { Beam, Hit, Trace }
+import ./path { Beam, Hit, Incidence, Trace }
 
 // A beam that's any wider than this, in millimeters, isn't followed further.
 const widest = 1e9
@@ -16,10 +16,7 @@ fn EdgeRay.offset_at(self, along: F64) -> Vec2<F64> { @offset + @slope * along }
 
 // Returns the ray as it leaves the mirror, which has the same powers here as it has for the foci.
 fn EdgeRay.after(self, hit: Hit) -> EdgeRay {
-  carried = hit.leaving.frame
-  normal = hit.contact.normal
-  cosine = normal.dot(carried.forward)
-  lean = vec2(normal.dot(carried.up), normal.dot(carried.right))
+  Incidence { cosine, lean } = hit.incidence()
   offset = @offset_at(hit.contact.distance)
   bend = (offset * cosine + lean * (lean.dot(offset) / cosine)) * (2.0 * hit.mirror.curvature)
   EdgeRay { offset, slope: @slope - bend }

@@ -1,4 +1,5 @@
 // Follows the central ray and its frame from mirror to mirror.
+import vectors { Vec2, vec2 }
 import ./frame { Frame, Vector }
 import ./mirror { Contact, Mirror, Miss }
 
@@ -13,6 +14,20 @@ pub type Hit {
   // The beam leaves from the point of contact, reflected in the normal there.
   claim identical(@leaving.position, @contact.point)
   claim frame.is_reflection(@leaving.frame, @arriving.frame, @contact.normal)
+
+// The normal at a hit, in terms of the leaving frame.
+pub data Incidence {
+  cosine: F64,      // That of the angle of incidence.
+  lean: Vec2<F64>,  // By up and right. It's tangential, and its length is that angle's sine.
+}
+
+pub fn Hit.incidence(self) -> Incidence {
+  (normal, carried) = (@contact.normal, @leaving.frame)
+  Incidence {
+    cosine: normal.dot(carried.forward),
+    lean: vec2(normal.dot(carried.up), normal.dot(carried.right)),
+  }
+}
 
 // The index counts from 1.
 pub data Stop { index: Int, reason: Miss }
