@@ -143,19 +143,25 @@ fn things_among(obstacles: [Obstacle], mirrors: [Mirror]) -> List<(Thing, Solid)
   things
 }
 
+// A gap has to be half a digit below a printed one to print as less. This is a little under that,
+// to leave room for rounding.
+const least_drop = 0.98 * least_printed
+
 // Returns the first thing with the least gap as printed.
 fn nearest_to(run: Leg, things: [(Thing, Solid)], is_exempt: fn(Thing) -> Bool) -> Nearest? {
   var nearest: Nearest? = none, printed = F64.infinity()
   for (thing, solid) in things {
     if is_exempt(thing) { continue }
 
-    // Only a gap that's half a digit less can print as less.
-    ceiling = printed - 0.00049
+    ceiling = printed - least_drop
     found = gap.least(run, solid, ceiling)
-    if found >= ceiling or as_printed(found) >= printed { continue }
+    if found >= ceiling { continue }
+
+    rounded = as_printed(found)
+    if rounded >= printed { continue }
 
     nearest = Nearest { thing, gap: found }
-    printed = as_printed(found)
+    printed = rounded
   }
 
   nearest
