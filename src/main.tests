@@ -1,13 +1,10 @@
 // These tests run the real main on a simulated machine.
-import server/scenarios { CommandResult, read_file, read_file_bytes, run_command, write_file }
+import server/scenarios { CommandResult, read_file, run_command }
+import ./testing/command {
+  cassegrain, expect_check, expect_rim, first_hit, layout_json, obstacles, periscope, refused,
+}
 
-const periscope: Str = embed "../examples/periscope.json"
-const obstacles: Str = embed "../examples/obstacles.json"
-const cassegrain: Str = embed "../examples/cassegrain.json"
-
-const first_hit = "Mirror 1: hit at (150.000, 0.000, 0.000), 0.000 mm off center, incidence 45.000°"
-
-fn with_tool(scene: fn()) {
+pub fn with_tool(scene: fn()) {
   scenarios.run(main, autostart: false, files: [("periscope.json", periscope)], scene)
 }
 
@@ -55,10 +52,6 @@ test "a miss names the mirror, and gives no image" with scenarios {
   })
 }
 
-fn refused(message: Str) -> CommandResult {
-  CommandResult { exit_code: 2, stderr: "periscope: {message}\n" }
-}
-
 test "input that can't be used is refused" with scenarios {
   with_tool(() => {
     expect run_command("x") == refused(`"x": no such file or folder`)
@@ -84,93 +77,6 @@ test "--svg saves three views, even of a miss, and leaves the report alone" with
   })
 }
 
-test "the drawing doesn't replace the layout" with scenarios {
-  with_tool(() => {
-    expect run_command("periscope.json --svg ./periscope.json")
-      == refused("--svg would overwrite the layout")
-    expect read_file("periscope.json") == periscope
-  })
-}
-
-test "the drawing doesn't replace a layout that came on standard input" with scenarios {
-  with_tool(() => {
-    expect run_command("--svg periscope.json", input: periscope)
-      == refused("--svg would overwrite the layout")
-    expect read_file("periscope.json") == periscope
-  })
-}
-
-test "the drawing doesn't replace a layout other than the one that was read" with scenarios {
-  edited = periscope.replace("150", "160")
-  (arguments, input) = each(("--svg mine.json periscope.json", ""), ("--svg mine.json", periscope))
-  with_tool(() => {
-    write_file("mine.json", "\n{edited}")
-    expect run_command(arguments, input: input) == refused("--svg would overwrite the layout")
-    expect read_file("mine.json") == "\n{edited}"
-  })
-}
-
-table Saved | unit_size: Int | is_marked: Bool | is_big_endian: Bool {
-  plain     | 1              | false           | false
-  utf8      | 1              | true            | false
-  utf16_le  | 2              | true            | false
-  utf16_be  | 2              | true            | true
-  utf32_le  | 4              | true            | false
-  utf32_be  | 4              | true            | true
-}
-
-// Each character has to fit in one unit of UTF-16.
-fn Saved.bytes_of(self, text: Str) -> List<u8> {
-  marked = if @is_marked { "\u{feff}{text}" } else { "{text}" }
-  if @unit_size == 1 { return copy marked.bytes }
-
-  marked.char_list().flat_map(char => {
-    unit = u32(Int(char)).le_bytes()
-    if @is_big_endian { unit[..@unit_size].reversed() } else { copy unit[..@unit_size] }
-  })
-}
-
-table Blank | text: Str {
-  space     | " "
-  tab       | "\t"
-  line      | "\r\n"
-  page      | "\u{c}"
-  no_break  | "\u{a0}"
-  wide      | "\u{3000}"
-}
-
-table Contents | text: Str          | is_kept: Bool {
-  layout       | periscope          | true
-  other_layout | cassegrain         | true
-  unfinished   | "\{\"beam\": oops" | true
-  brace        | "\{"               | true
-  nothing      | ""                 | false
-  drawing      | "<svg>\{}</svg>"   | false
-  list         | "[\{}]"            | false
-  half_brace   | "\u{7b20}\u{207b}" | false
-}
-
-test "--svg keeps just the files that open with a brace, however they were saved" (
-  saved: Saved,
-  blanks: [Blank?; 3],
-  is_long: Bool,
-  contents: Contents,
-) with scenarios {
-  set_time_limit(120s)
-  lead = blanks.filter_map(blank => blank?.text).join("").repeat(if is_long { 9000 } else { 1 })
-  before = saved.bytes_of(lead + contents.text)
-  with_tool(() => {
-    write_file("mine", before)
-    ran = run_command("periscope.json --svg mine")
-    if contents.is_kept {
-      expect ran == refused("--svg would overwrite the layout")
-      expect read_file_bytes("mine") == before
-    } else {
-      expect ran.exit_code == 0 and read_file("mine")?.starts_with("<svg xmlns") == true
-    }
-  })
-}
-
 test "a drawing that can't be saved is an error" with scenarios {
   (arguments, input) = each(("periscope.json --svg x/out.svg", ""), ("--svg x/out.svg", periscope))
   with_tool(() => {
@@ -179,22 +85,6 @@ test "a drawing that can't be saved is an error" with scenarios {
       stderr: "periscope: \"x/out.svg\": no such file or folder\n",
     }
   })
-}
-
-// Expects the report that the layout gives without the check, and then these lines.
-fn expect_check(input: Str, exit_code: u8, lines: [Str]) {
-  given = layout.parse(input)
-  stdout = report.text(path.follow(given.beam, given.mirrors)) + "\n" + lines.join("\n") + "\n"
-  with_tool(() => {
-    expect run_command("", input: input) == CommandResult { exit_code, stdout }
-  })
-}
-
-// Returns a layout whose beam enters along x.
-fn along_x(diameter: Str?, rest: Str) -> Text {
-  beam = `"position": [0, 0, 0], "direction": [1, 0, 0], "up": [0, 0, 1], "right": [0, -1, 0]`
-  width = if diameter is some(millimeters) { ", \"diameter\": {millimeters}" } else { "" }
-  "\{\"beam\": \{{beam}{width}}, {rest}}"
 }
 
 test "a periscope clears a box and a rod" with scenarios {
@@ -209,7 +99,7 @@ test "a periscope clears a box and a rod" with scenarios {
 }
 
 test "a beam that overfills a tilted mirror is clipped" with scenarios {
-  input = along_x(
+  input = layout_json(
     "20",
     `
       "mirrors": [
@@ -226,7 +116,7 @@ test "a beam that overfills a tilted mirror is clipped" with scenarios {
 }
 
 test "a beam that runs through a later mirror is blocked" with scenarios {
-  input = along_x(none, `
+  input = layout_json(none, `
     "mirrors": [
       {"position": [200, 0, 0], "azimuth": 180, "elevation": 45},
       {"position": [200, 0, 100], "azimuth": 180, "elevation": -45},
@@ -250,7 +140,7 @@ test "a beam that runs through a later mirror is blocked" with scenarios {
 }
 
 test "an astigmatic beam passes a slot near its foci" with scenarios {
-  input = along_x(
+  input = layout_json(
     "20",
     `
       "mirrors": [
@@ -273,7 +163,7 @@ test "an astigmatic beam passes a slot near its foci" with scenarios {
 }
 
 test "a double pass clears its own mirror, and is blocked on its way out" with scenarios {
-  input = along_x(
+  input = layout_json(
     "4",
     `
       "mirrors": [
@@ -300,7 +190,7 @@ test "a double pass clears its own mirror, and is blocked on its way out" with s
 }
 
 test "a beam is reshaped by curved mirrors that aren't in one plane" with scenarios {
-  input = along_x(
+  input = layout_json(
     "20",
     `
       "mirrors": [
@@ -333,7 +223,7 @@ test "a beam is reshaped by curved mirrors that aren't in one plane" with scenar
 }
 
 test "a miss gets no verdict, even if the beam was blocked before it" with scenarios {
-  input = along_x(
+  input = layout_json(
     "10",
     `
       "mirrors": [
@@ -350,7 +240,7 @@ test "a miss gets no verdict, even if the beam was blocked before it" with scena
 }
 
 test "an obstacle that can't be used is refused by its number" with scenarios {
-  input = along_x(
+  input = layout_json(
     "10",
     `
       "mirrors": [],
@@ -393,7 +283,7 @@ test "a beam comes in through a fold's hole, if that's wide enough" with scenari
     ("20", u8(0), "gap 5.071 mm to mirror 4", "clear"),
     ("5", u8(4), "gap -0.232 mm to mirror 4, blocked", "fails"),
   )
-  input = along_x(
+  input = layout_json(
     "4",
     `
       "mirrors": [
@@ -493,13 +383,13 @@ test "a ray that's aimed at a hole misses, from the front or the back" with scen
     ),
   )
   with_tool(() => {
-    expect run_command("", input: along_x(none, "\"mirrors\": [{mirrors}]"))
+    expect run_command("", input: layout_json(none, "\"mirrors\": [{mirrors}]"))
       == CommandResult { exit_code: 1, stdout: "{before}: the ray passes through its hole\n" }
   })
 }
 
 test "a ray on a hole's rim is reflected, and the hole doesn't turn the check on" with scenarios {
-  input = along_x(none, `
+  input = layout_json(none, `
     "mirrors": [{"position": [100, 5, 0], "azimuth": 180, "elevation": 0, "hole_diameter": 10}]
     `)
   stdout = """
@@ -522,7 +412,7 @@ test "a ray on a hole's rim is reflected, and the hole doesn't turn the check on
 }
 
 test "a hole that's as wide as its mirror is refused" with scenarios {
-  input = along_x(none, `
+  input = layout_json(none, `
     "mirrors": [
       {"position": [150, 0, 0], "azimuth": 180, "elevation": 45, "hole_diameter": 0},
       {"position": [150, 0, 120], "azimuth": 180, "elevation": -45, "hole_diameter": 25.4}
@@ -532,16 +422,6 @@ test "a hole that's as wide as its mirror is refused" with scenarios {
     expect run_command("", input: input)
       == refused("mirror 2: hole_diameter: must be at least 0, and less than the diameter")
   })
-}
-
-// Expects this verdict on a beam that meets one mirror, and this of its rim.
-fn expect_rim(diameter: Str, only: Str, rim: Str, is_clear: Bool) {
-  expect_check(along_x(diameter, "\"mirrors\": [{only}]"), if is_clear { 0 } else { 4 }, [
-    "Leg 1: nothing to clear",
-    "Rim 1: {rim}",
-    "Leg 2: nothing to clear",
-    "Clearance:    {if is_clear { "clear" } else { "fails" }}",
-  ])
 }
 
 test "a beam whose edge misses a convex mirror is clipped" with scenarios {
@@ -598,7 +478,7 @@ test "a beam whose edge strikes a bowl twice is too oblique, unless it's clipped
 }
 
 test "legs and rims after a rim that's too oblique are reported as usual" with scenarios {
-  input = along_x(
+  input = layout_json(
     "42",
     `
       "mirrors": [
@@ -620,7 +500,7 @@ test "legs and rims after a rim that's too oblique are reported as usual" with s
 }
 
 test "a relay that turns the picture over gets a caution, in the drawing too" with scenarios {
-  input = along_x(none, `
+  input = layout_json(none, `
     "mirrors": [
       {"position": [200, 0, 0], "azimuth": 180, "elevation": 0, "radius_of_curvature": 200},
       {"position": [0, 0, 0], "azimuth": 0, "elevation": 0, "radius_of_curvature": 200}
@@ -668,7 +548,7 @@ test "a beam that's aimed at a wall past its exit length is clear" with scenario
 }
 
 test "a mirror that's listed again with other numbers isn't a double pass" with scenarios {
-  input = along_x(
+  input = layout_json(
     "4",
     `
       "mirrors": [
@@ -691,7 +571,7 @@ test "a mirror that's listed again with other numbers isn't a double pass" with 
 }
 
 test "a dome spreads a beam until its last leg is too wide" with scenarios {
-  input = along_x(
+  input = layout_json(
     "20",
     `
       "mirrors": [
@@ -709,7 +589,7 @@ test "a dome spreads a beam until its last leg is too wide" with scenarios {
 }
 
 test "a box ties with a rod that's nearer by less than is printed" with scenarios {
-  input = along_x(
+  input = layout_json(
     "2",
     `
       "mirrors": [],
@@ -817,7 +697,7 @@ test "extreme layouts give finite gaps and margins, and a verdict just if they g
     """
   for count in 0..=3 {
     listed = odd[..count].map(each_mirror => each_mirror.json()).join(",")
-    input = along_x(check.diameter.text, "\"mirrors\": [{listed}], {fields}")
+    input = layout_json(check.diameter.text, "\"mirrors\": [{listed}], {fields}")
     given = layout.parse(input)
     traced = path.follow(given.beam, given.mirrors)
     outcome = Outcome.of(traced, given.setup)
