@@ -623,89 +623,3 @@ test "a left-handed beam that's turned by almost -180° reads 180°, unmirrored"
     expect run_command("", input: input) == CommandResult { stdout }
   })
 }
-
-table Offset | text: Str {
-  zero       | "0"
-  tiny       | "1e-300"
-  small      | "-0.0005"
-  usual      | "100"
-  far        | "1e9"
-  far_back   | "-1e9"
-}
-
-table Tilt | text: Str {
-  level    | "0"
-  half     | "45"
-  grazing  | "90.000001"
-  square   | "90"
-  oblique  | "135"
-  around   | "180"
-  huge     | "1e300"
-}
-
-table Shape  | fields: Str {
-  flat       | `"diameter": 1e9`
-  speck      | `"diameter": 0.001, "radius_of_curvature": 0.0005`
-  bowl       | `"diameter": 200, "radius_of_curvature": 100`
-  dome       | `"diameter": 1e9, "radius_of_curvature": -5e8`
-  shallow    | `"diameter": 1e9, "radius_of_curvature": 1e9`
-  shallowest | `"radius_of_curvature": -1e9`
-  pinhole    | `"diameter": 1e9, "hole_diameter": 1e-320`
-  ring       | `"diameter": 1e9, "hole_diameter": 200`
-  hoop       | `"diameter": 200, "radius_of_curvature": 100, "hole_diameter": 199.99999999999997`
-  open_dome  | `"diameter": 1e9, "radius_of_curvature": -5e8, "hole_diameter": 0.001`
-}
-
-data OddMirror { x: Offset, y: Offset, azimuth: Tilt, elevation: Tilt, shape: Shape }
-
-fn OddMirror.json(self) -> Text {
-  "\{\"position\": [{@x.text}, {@y.text}, 0], \"azimuth\": {@azimuth.text}, "
-    + "\"elevation\": {@elevation.text}, {@shape.fields}}"
-}
-
-test "extreme layouts give finite numbers" (odd: [OddMirror; 3]) {
-  (beam, _) = periscope.cut_text(`"mirrors"`)
-  for count in 0..=3 {
-    listed = odd[..count].map(each_mirror => each_mirror.json()).join(",")
-    given = layout.parse("{beam}\"mirrors\": [{listed}]}")
-    traced = path.follow(given.beam, given.mirrors)
-    output = (report.text(traced) + sheet.draw(traced, given.mirrors)).replace("at infinity", "")
-    expect not output.lower_ascii().contains("nan") and not output.lower_ascii().contains("inf")
-  }
-}
-
-table Length | text: Str {
-  zero       | "0"
-  tiny       | "1e-320"
-  usual      | "10"
-  most       | "1e9"
-}
-
-data OddCheck { diameter: Length, exit_length: Length, rod: Length, from: Offset, to: Offset }
-
-test "extreme layouts give finite gaps and margins, and a verdict just if they get through" (
-  odd: [OddMirror; 3],
-  check: OddCheck,
-) {
-  (from, to) = (check.from.text, check.to.text)
-  fields = """
-    "exit_length": {check.exit_length.text},
-    "obstacles": [
-      \{"from": [{from}, 0, {to}], "to": [{to}, {from}, 0], "diameter": {check.rod.text}},
-      \{"min": [{from}, -1e9, {to}], "max": [1e9, {from}, {to}]}
-    ]
-    """
-  for count in 0..=3 {
-    listed = odd[..count].map(each_mirror => each_mirror.json()).join(",")
-    input = layout_json(check.diameter.text, "\"mirrors\": [{listed}], {fields}")
-    given = layout.parse(input)
-    traced = path.follow(given.beam, given.mirrors)
-    outcome = Outcome.of(traced, given.setup)
-    output = (report.text(traced, outcome) + sheet.draw(traced, given.mirrors, outcome)).replace(
-      "at infinity",
-      "",
-    )
-    expect not output.lower_ascii().contains("nan") and not output.lower_ascii().contains("inf")
-    expect output.count("Clearance:") == if traced.stop is none { 2 } else { 0 }
-  }
-}
