@@ -1,10 +1,13 @@
 import random
 import vectors { vec3 }
 import extra/space
-import ./helpers { any_direction, any_folds, between, entering, fold, mirrors_for, toward }
+import server/scenarios { run_command }
 import ./frame { Frame }
+import ./helpers { any_direction, any_folds, between, entering, fold, mirrors_for, toward }
+import ./main { with_tool }
 import ./mirror { Mirror }
 import ./path { Beam }
+import ./testing/command { cassegrain, expect_check, expect_rim, layout_json }
 
 fn margin_on(only: Mirror, diameter: F64) -> F64 {
   traced = path.follow(entering(), [only])
@@ -103,4 +106,66 @@ test "far from the origin, a grazing beam's footprint stays on its hit on a flat
   traced = path.follow(start, [grazed])
   off_center = grazed.off_center(traced.hits[0].contact.point)
   expect margin(leg.follow(traced, 0.0, 0.0)[0], traced.hits[0]).is_near(50.0 - off_center, 1e-9)
+}
+
+test "a beam that overfills a tilted mirror is clipped" with scenarios {
+  input = layout_json(
+    "20",
+    `
+      "mirrors": [
+        {"position": [100, 3, 0], "azimuth": 180, "elevation": 45}
+      ]
+      `,
+  )
+  expect_check(input, 4, [
+    "Leg 1: nothing to clear",
+    "Rim 1: beam 20.000 mm wide, margin -2.065 mm, clipped",
+    "Leg 2: nothing to clear",
+    "Clearance:    fails",
+  ])
+}
+
+test "a beam whose edge misses a convex mirror is clipped" with scenarios {
+  convex = `{"position": [100, 0, 0], "azimuth": 135, "elevation": 0, "radius_of_curvature": -50}`
+  expect_rim("17", convex, "beam 17.000 mm wide, margin -0.961 mm, clipped", is_clear: false)
+}
+
+test "a hole's margin is measured in the plane of the hole's rim" with scenarios {
+  (diameter, rim, is_clear) = each(
+    ("6", "beam 6.000 mm wide, margin 3.316 mm", true),
+    ("12", "beam 12.000 mm wide, margin -0.600 mm, clipped", false),
+  )
+  drilled = `
+    {"position": [100, 0, 20], "azimuth": 180, "elevation": 40,
+     "diameter": 80, "radius_of_curvature": 150, "hole_diameter": 40}
+    `
+  expect_rim(diameter, drilled, rim, is_clear)
+}
+
+test "a beam that touches a hole's edge has no margin" with scenarios {
+  drilled = `
+    {"position": [100, 10, 0], "azimuth": 180, "elevation": 0, "diameter": 100, "hole_diameter": 10}
+    `
+  expect_rim("10", drilled, "beam 10.000 mm wide, margin 0.000 mm", is_clear: true)
+}
+
+test "a Cassegrain whose beam lands partly in the hole is clipped" with scenarios {
+  with_tool(() => {
+    ran = run_command("", input: cassegrain.replace(`"hole_diameter": 18`, `"hole_diameter": 34`))
+    expect ran.exit_code == 4 and not ran.stdout.contains("blocked")
+    expect ran.stdout.contains("Rim 1: beam 8.000 mm wide, margin -1.000 mm, clipped\n")
+  })
+}
+
+test "a beam that runs along a dome's rim plane is too oblique" with scenarios {
+  dome = `
+    {"position": [100, 0, 4], "azimuth": 0, "elevation": 90,
+     "diameter": 50, "radius_of_curvature": -30}
+    `
+  expect_rim("1", dome, "too oblique", is_clear: false)
+}
+
+test "a beam that starts partly behind its mirror is clear, as if from far back" with scenarios {
+  near = `{"position": [2, 0, 0], "azimuth": 135, "elevation": 0}`
+  expect_rim("10", near, "beam 10.000 mm wide, margin 5.629 mm", is_clear: true)
 }

@@ -1,6 +1,8 @@
 import random
 import vectors { vec3 }
+import server/scenarios
 import ./helpers { any_folds, entering, fold, is_near, mirrors_for, real_ray, trace_of }
+import ./testing/command { expect_check, layout_json }
 
 test "flat mirrors keep the beam's diameter, on legs that run from hit to hit" {
   diameter = each(0.0, 10.0, 1e9)
@@ -73,4 +75,78 @@ test "the cross-section and its width are those of real rays around the central 
   }
 
   expect width.is_near(2.0 * furthest, 1e-4 * (1.0 + width))
+}
+
+test "an astigmatic beam passes a slot near its foci" with scenarios {
+  input = layout_json(
+    "20",
+    `
+      "mirrors": [
+        {"position": [100, 0, 0], "azimuth": 135, "elevation": 0,
+         "diameter": 50, "radius_of_curvature": 400}
+      ],
+      "obstacles": [
+        {"min": [109, 180, -20], "max": [140, 190, 20]},
+        {"min": [60, 180, -20], "max": [91, 190, 20]}
+      ],
+      "exit_length": 250
+      `,
+  )
+  expect_check(input, 0, [
+    "Leg 1: gap 170.000 mm to obstacle 2",
+    "Rim 1: beam 20.000 mm wide, margin 10.076 mm",
+    "Leg 2: gap 5.358 mm to obstacle 1",
+    "Clearance:    clear",
+  ])
+}
+
+test "a beam is reshaped by curved mirrors that aren't in one plane" with scenarios {
+  input = layout_json(
+    "20",
+    `
+      "mirrors": [
+        {"position": [160, 0, 0], "azimuth": 163.61, "elevation": 42.52, "diameter": 50},
+        {"position": [160, 40, 130], "azimuth": 27.37, "elevation": -49.03,
+         "diameter": 50, "radius_of_curvature": 1500},
+        {"position": [280, 150, 130], "azimuth": -128.68, "elevation": -48.56, "diameter": 50},
+        {"position": [300, 150, 30], "azimuth": 26.89, "elevation": 50.06,
+         "diameter": 50, "radius_of_curvature": 400}
+      ],
+      "obstacles": [
+        {"min": [190, -20, 0], "max": [270, 110, 100]},
+        {"from": [380, 160, -50], "to": [370, 170, 90], "diameter": 12.7}
+      ],
+      "exit_length": 300
+      `,
+  )
+  expect_check(input, 0, [
+    "Leg 1: gap 20.000 mm to obstacle 1",
+    "Rim 1: beam 20.000 mm wide, margin 10.858 mm",
+    "Leg 2: gap 19.995 mm to obstacle 1",
+    "Rim 2: beam 20.000 mm wide, margin 8.958 mm",
+    "Leg 3: gap 20.345 mm to obstacle 1",
+    "Rim 3: beam 17.252 mm wide, margin 14.877 mm",
+    "Leg 4: gap 34.579 mm to obstacle 1",
+    "Rim 4: beam 15.531 mm wide, margin 15.784 mm",
+    "Leg 5: gap 1.430 mm to obstacle 2",
+    "Clearance:    clear",
+  ])
+}
+
+test "a dome spreads a beam until its last leg is too wide" with scenarios {
+  input = layout_json(
+    "20",
+    `
+      "mirrors": [
+        {"position": [100, 0, 0], "azimuth": 180, "elevation": 0, "radius_of_curvature": -20}
+      ],
+      "exit_length": 1e9
+      `,
+  )
+  expect_check(input, 4, [
+    "Leg 1: nothing to clear",
+    "Rim 1: beam 20.000 mm wide, margin 2.700 mm",
+    "Leg 2: too wide",
+    "Clearance:    fails",
+  ])
 }

@@ -1,7 +1,7 @@
 // These tests run the real main on a simulated machine.
 import server/scenarios { CommandResult, read_file, run_command }
 import ./testing/command {
-  cassegrain, expect_check, expect_rim, first_hit, layout_json, obstacles, periscope, refused,
+  cassegrain, expect_check, first_hit, layout_json, obstacles, periscope, refused,
 }
 
 pub fn with_tool(scene: fn()) {
@@ -98,23 +98,6 @@ test "a periscope clears a box and a rod" with scenarios {
   ])
 }
 
-test "a beam that overfills a tilted mirror is clipped" with scenarios {
-  input = layout_json(
-    "20",
-    `
-      "mirrors": [
-        {"position": [100, 3, 0], "azimuth": 180, "elevation": 45}
-      ]
-      `,
-  )
-  expect_check(input, 4, [
-    "Leg 1: nothing to clear",
-    "Rim 1: beam 20.000 mm wide, margin -2.065 mm, clipped",
-    "Leg 2: nothing to clear",
-    "Clearance:    fails",
-  ])
-}
-
 test "a beam that runs through a later mirror is blocked" with scenarios {
   input = layout_json(none, `
     "mirrors": [
@@ -136,29 +119,6 @@ test "a beam that runs through a later mirror is blocked" with scenarios {
     "Rim 4: beam 0.000 mm wide, margin 12.700 mm",
     "Leg 5: gap 91.462 mm to mirror 1",
     "Clearance:    fails",
-  ])
-}
-
-test "an astigmatic beam passes a slot near its foci" with scenarios {
-  input = layout_json(
-    "20",
-    `
-      "mirrors": [
-        {"position": [100, 0, 0], "azimuth": 135, "elevation": 0,
-         "diameter": 50, "radius_of_curvature": 400}
-      ],
-      "obstacles": [
-        {"min": [109, 180, -20], "max": [140, 190, 20]},
-        {"min": [60, 180, -20], "max": [91, 190, 20]}
-      ],
-      "exit_length": 250
-      `,
-  )
-  expect_check(input, 0, [
-    "Leg 1: gap 170.000 mm to obstacle 2",
-    "Rim 1: beam 20.000 mm wide, margin 10.076 mm",
-    "Leg 2: gap 5.358 mm to obstacle 1",
-    "Clearance:    clear",
   ])
 }
 
@@ -186,39 +146,6 @@ test "a double pass clears its own mirror, and is blocked on its way out" with s
     "Rim 3: beam 4.000 mm wide, margin 9.872 mm",
     "Leg 4: gap -2.000 mm to obstacle 1, blocked",
     "Clearance:    fails",
-  ])
-}
-
-test "a beam is reshaped by curved mirrors that aren't in one plane" with scenarios {
-  input = layout_json(
-    "20",
-    `
-      "mirrors": [
-        {"position": [160, 0, 0], "azimuth": 163.61, "elevation": 42.52, "diameter": 50},
-        {"position": [160, 40, 130], "azimuth": 27.37, "elevation": -49.03,
-         "diameter": 50, "radius_of_curvature": 1500},
-        {"position": [280, 150, 130], "azimuth": -128.68, "elevation": -48.56, "diameter": 50},
-        {"position": [300, 150, 30], "azimuth": 26.89, "elevation": 50.06,
-         "diameter": 50, "radius_of_curvature": 400}
-      ],
-      "obstacles": [
-        {"min": [190, -20, 0], "max": [270, 110, 100]},
-        {"from": [380, 160, -50], "to": [370, 170, 90], "diameter": 12.7}
-      ],
-      "exit_length": 300
-      `,
-  )
-  expect_check(input, 0, [
-    "Leg 1: gap 20.000 mm to obstacle 1",
-    "Rim 1: beam 20.000 mm wide, margin 10.858 mm",
-    "Leg 2: gap 19.995 mm to obstacle 1",
-    "Rim 2: beam 20.000 mm wide, margin 8.958 mm",
-    "Leg 3: gap 20.345 mm to obstacle 1",
-    "Rim 3: beam 17.252 mm wide, margin 14.877 mm",
-    "Leg 4: gap 34.579 mm to obstacle 1",
-    "Rim 4: beam 15.531 mm wide, margin 15.784 mm",
-    "Leg 5: gap 1.430 mm to obstacle 2",
-    "Clearance:    clear",
   ])
 }
 
@@ -359,14 +286,6 @@ test "a Cassegrain's beam leaves through its first mirror" with scenarios {
   })
 }
 
-test "a Cassegrain whose beam lands partly in the hole is clipped" with scenarios {
-  with_tool(() => {
-    ran = run_command("", input: cassegrain.replace(`"hole_diameter": 18`, `"hole_diameter": 34`))
-    expect ran.exit_code == 4 and not ran.stdout.contains("blocked")
-    expect ran.stdout.contains("Rim 1: beam 8.000 mm wide, margin -1.000 mm, clipped\n")
-  })
-}
-
 test "a ray that's aimed at a hole misses, from the front or the back" with scenarios {
   (mirrors, before) = each(
     (
@@ -424,59 +343,6 @@ test "a hole that's as wide as its mirror is refused" with scenarios {
   })
 }
 
-test "a beam whose edge misses a convex mirror is clipped" with scenarios {
-  convex = `{"position": [100, 0, 0], "azimuth": 135, "elevation": 0, "radius_of_curvature": -50}`
-  expect_rim("17", convex, "beam 17.000 mm wide, margin -0.961 mm, clipped", is_clear: false)
-}
-
-test "a hole's margin is measured in the plane of the hole's rim" with scenarios {
-  (diameter, rim, is_clear) = each(
-    ("6", "beam 6.000 mm wide, margin 3.316 mm", true),
-    ("12", "beam 12.000 mm wide, margin -0.600 mm, clipped", false),
-  )
-  drilled = `
-    {"position": [100, 0, 20], "azimuth": 180, "elevation": 40,
-     "diameter": 80, "radius_of_curvature": 150, "hole_diameter": 40}
-    `
-  expect_rim(diameter, drilled, rim, is_clear)
-}
-
-test "a beam that touches a hole's edge has no margin" with scenarios {
-  drilled = `
-    {"position": [100, 10, 0], "azimuth": 180, "elevation": 0, "diameter": 100, "hole_diameter": 10}
-    `
-  expect_rim("10", drilled, "beam 10.000 mm wide, margin 0.000 mm", is_clear: true)
-}
-
-test "a beam that runs along a dome's rim plane is too oblique" with scenarios {
-  dome = `
-    {"position": [100, 0, 4], "azimuth": 0, "elevation": 90,
-     "diameter": 50, "radius_of_curvature": -30}
-    `
-  expect_rim("1", dome, "too oblique", is_clear: false)
-}
-
-test "a grazing beam that strikes a shallow mirror twice is too oblique" with scenarios {
-  shallow = `
-    {"position": [100, 0, 0.1], "azimuth": 180, "elevation": 89,
-     "diameter": 50, "radius_of_curvature": 1000}
-    `
-  expect_rim("0.02", shallow, "too oblique", is_clear: false)
-}
-
-test "a beam whose edge strikes a bowl twice is too oblique, unless it's clipped" with scenarios {
-  (diameter, rim, is_clear) = each(
-    ("39", "beam 39.000 mm wide, margin 5.500 mm", true),
-    ("42", "too oblique", false),
-    ("52", "beam 52.000 mm wide, margin -1.000 mm, clipped", false),
-  )
-  bowl = `
-    {"position": [100, 0, 0], "azimuth": 180, "elevation": 0,
-     "diameter": 50, "radius_of_curvature": 30}
-    `
-  expect_rim(diameter, bowl, rim, is_clear)
-}
-
 test "legs and rims after a rim that's too oblique are reported as usual" with scenarios {
   input = layout_json(
     "42",
@@ -530,11 +396,6 @@ test "a relay that turns the picture over gets a caution, in the drawing too" wi
   })
 }
 
-test "a beam that starts partly behind its mirror is clear, as if from far back" with scenarios {
-  near = `{"position": [2, 0, 0], "azimuth": 135, "elevation": 0}`
-  expect_rim("10", near, "beam 10.000 mm wide, margin 5.629 mm", is_clear: true)
-}
-
 test "a beam that's aimed at a wall past its exit length is clear" with scenarios {
   wall = `"obstacles": [{"min": [100, 110, 70], "max": [200, 120, 170]}]`
   expect_check(periscope.replace(`"mirrors"`, wall + `, "mirrors"`), 0, [
@@ -566,24 +427,6 @@ test "a mirror that's listed again with other numbers isn't a double pass" with 
     "Leg 3: gap -2.000 mm to mirror 1, blocked",
     "Rim 3: beam 4.000 mm wide, margin 9.872 mm",
     "Leg 4: gap -2.000 mm to mirror 1, blocked",
-    "Clearance:    fails",
-  ])
-}
-
-test "a dome spreads a beam until its last leg is too wide" with scenarios {
-  input = layout_json(
-    "20",
-    `
-      "mirrors": [
-        {"position": [100, 0, 0], "azimuth": 180, "elevation": 0, "radius_of_curvature": -20}
-      ],
-      "exit_length": 1e9
-      `,
-  )
-  expect_check(input, 4, [
-    "Leg 1: nothing to clear",
-    "Rim 1: beam 20.000 mm wide, margin 2.700 mm",
-    "Leg 2: too wide",
     "Clearance:    fails",
   ])
 }

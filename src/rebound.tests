@@ -1,7 +1,9 @@
 import random { Rng }
 import vectors { vec3 }
+import server/scenarios
 import ./helpers { Fate, any_curved_mirror, entering, fate_of, real_ray, toward }
 import ./mirror { Mirror }
+import ./testing/command { expect_rim }
 
 fn round_beam_strikes_again(only: Mirror, diameter: F64) -> Bool {
   hit = path.follow(entering(), [only]).hits[0]
@@ -94,4 +96,25 @@ test "a beam of any cross-section strikes again just when one of its real rays d
       }
     }
   }
+}
+
+test "a grazing beam that strikes a shallow mirror twice is too oblique" with scenarios {
+  shallow = `
+    {"position": [100, 0, 0.1], "azimuth": 180, "elevation": 89,
+     "diameter": 50, "radius_of_curvature": 1000}
+    `
+  expect_rim("0.02", shallow, "too oblique", is_clear: false)
+}
+
+test "a beam whose edge strikes a bowl twice is too oblique, unless it's clipped" with scenarios {
+  (diameter, rim, is_clear) = each(
+    ("39", "beam 39.000 mm wide, margin 5.500 mm", true),
+    ("42", "too oblique", false),
+    ("52", "beam 52.000 mm wide, margin -1.000 mm, clipped", false),
+  )
+  bowl = `
+    {"position": [100, 0, 0], "azimuth": 180, "elevation": 0,
+     "diameter": 50, "radius_of_curvature": 30}
+    `
+  expect_rim(diameter, bowl, rim, is_clear)
 }
