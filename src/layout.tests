@@ -1,4 +1,7 @@
+import server/scenarios { run_command }
 import ./helpers { box, entering, is_near, rod, setup_with }
+import ./main { with_tool }
+import ./testing/command { layout_json, refused }
 
 const sample = `
   {
@@ -216,4 +219,33 @@ test "a mirror is listed again only if its numbers are the same" {
     sample.replace(`"mirrors": [`, `"mirrors": [{"position": [1e2, 0, 0], ` + again + "},")
   ).mirrors
   expect mirrors[0].is_same_as(mirrors[1]) == is_same
+}
+
+test "an obstacle that can't be used is refused by its number" with scenarios {
+  input = layout_json(
+    "10",
+    `
+      "mirrors": [],
+      "obstacles": [
+        {"from": [170, 80, 0], "to": [170, 80, 200], "diameter": 12},
+        {"min": [40, -30, 20], "max": [120, 30, 10]}
+      ]
+      `,
+  )
+  with_tool(() => {
+    expect run_command("", input: input) == refused("obstacle 2: min can't be above max")
+  })
+}
+
+test "a hole that's as wide as its mirror is refused" with scenarios {
+  input = layout_json(none, `
+    "mirrors": [
+      {"position": [150, 0, 0], "azimuth": 180, "elevation": 45, "hole_diameter": 0},
+      {"position": [150, 0, 120], "azimuth": 180, "elevation": -45, "hole_diameter": 25.4}
+    ]
+    `)
+  with_tool(() => {
+    expect run_command("", input: input)
+      == refused("mirror 2: hole_diameter: must be at least 0, and less than the diameter")
+  })
 }

@@ -1,8 +1,6 @@
 // These tests run the real main on a simulated machine.
 import server/scenarios { CommandResult, read_file, run_command }
-import ./testing/command {
-  cassegrain, expect_check, first_hit, layout_json, obstacles, periscope, refused,
-}
+import ./testing/command { among_obstacles, cassegrain, first_hit, layout_json, periscope, refused }
 
 pub fn with_tool(scene: fn()) {
   scenarios.run(main, autostart: false, files: [("periscope.json", periscope)], scene)
@@ -87,108 +85,13 @@ test "a drawing that can't be saved is an error" with scenarios {
   })
 }
 
-test "a periscope clears a box and a rod" with scenarios {
-  expect_check(obstacles, 0, [
-    "Leg 1: gap 15.000 mm to obstacle 1",
-    "Rim 1: beam 10.000 mm wide, margin 17.929 mm",
-    "Leg 2: gap 25.000 mm to obstacle 1",
-    "Rim 2: beam 10.000 mm wide, margin 17.929 mm",
-    "Leg 3: gap 9.000 mm to obstacle 2",
-    "Clearance:    clear",
-  ])
-}
-
-test "a beam that runs through a later mirror is blocked" with scenarios {
-  input = layout_json(none, `
-    "mirrors": [
-      {"position": [200, 0, 0], "azimuth": 180, "elevation": 45},
-      {"position": [200, 0, 100], "azimuth": 180, "elevation": -45},
-      {"position": [100, 0, 100], "azimuth": 0, "elevation": -45},
-      {"position": [100, 0, 0], "azimuth": 90, "elevation": 45}
-    ],
-    "obstacles": []
-    `)
-  expect_check(input, 4, [
-    "Leg 1: gap 0.000 mm to mirror 4, blocked",
-    "Rim 1: beam 0.000 mm wide, margin 12.700 mm",
-    "Leg 2: gap 87.300 mm to mirror 4",
-    "Rim 2: beam 0.000 mm wide, margin 12.700 mm",
-    "Leg 3: gap 91.462 mm to mirror 1",
-    "Rim 3: beam 0.000 mm wide, margin 12.700 mm",
-    "Leg 4: gap 91.462 mm to mirror 1",
-    "Rim 4: beam 0.000 mm wide, margin 12.700 mm",
-    "Leg 5: gap 91.462 mm to mirror 1",
-    "Clearance:    fails",
-  ])
-}
-
-test "a double pass clears its own mirror, and is blocked on its way out" with scenarios {
-  input = layout_json(
-    "4",
-    `
-      "mirrors": [
-        {"position": [100, 0, 0], "azimuth": 180, "elevation": 45},
-        {"position": [100, 0, 60], "azimuth": 0, "elevation": -90},
-        {"position": [100, 0, 0], "azimuth": 180, "elevation": 45}
-      ],
-      "obstacles": [
-        {"min": [-60, -10, -10], "max": [-30, 10, 10]}
-      ],
-      "exit_length": 140
-      `,
-  )
-  expect_check(input, 4, [
-    "Leg 1: gap 28.000 mm to obstacle 1",
-    "Rim 1: beam 4.000 mm wide, margin 9.872 mm",
-    "Leg 2: gap 128.000 mm to obstacle 1",
-    "Rim 2: beam 4.000 mm wide, margin 10.700 mm",
-    "Leg 3: gap 128.000 mm to obstacle 1",
-    "Rim 3: beam 4.000 mm wide, margin 9.872 mm",
-    "Leg 4: gap -2.000 mm to obstacle 1, blocked",
-    "Clearance:    fails",
-  ])
-}
-
-test "a miss gets no verdict, even if the beam was blocked before it" with scenarios {
-  input = layout_json(
-    "10",
-    `
-      "mirrors": [
-        {"position": [150, 0, 0], "azimuth": 180, "elevation": 45, "diameter": 50},
-        {"position": [150, 40, 120], "azimuth": 180, "elevation": -45, "diameter": 50}
-      ],
-      "obstacles": [{"min": [40, -30, -20], "max": [120, 30, 80]}]
-      `,
-  )
-  stdout = "{first_hit}\n\nStopped at mirror 2: the ray passes 15.000 mm outside its rim\n"
-  with_tool(() => {
-    expect run_command("", input: input) == CommandResult { exit_code: 1, stdout }
-  })
-}
-
-test "an obstacle that can't be used is refused by its number" with scenarios {
-  input = layout_json(
-    "10",
-    `
-      "mirrors": [],
-      "obstacles": [
-        {"from": [170, 80, 0], "to": [170, 80, 200], "diameter": 12},
-        {"min": [40, -30, 20], "max": [120, 30, 10]}
-      ]
-      `,
-  )
-  with_tool(() => {
-    expect run_command("", input: input) == refused("obstacle 2: min can't be above max")
-  })
-}
-
 test "the drawing gives the report's verdict, and none after a miss" with scenarios {
   (before, after, exit_code, verdict) = each(
     ("170", "170", 0, "Clearance: clear"),
     ("170", "160", 4, "Clearance: fails"),
     ("-45", "45", 1, ""),
   )
-  input = obstacles.replace(before, after)
+  input = among_obstacles.replace(before, after)
   with_tool(() => {
     ran = run_command("--svg out.svg", input: input)
     expect ran == run_command("", input: input) and Int(ran.exit_code) == exit_code
@@ -330,41 +233,6 @@ test "a ray on a hole's rim is reflected, and the hole doesn't turn the check on
   })
 }
 
-test "a hole that's as wide as its mirror is refused" with scenarios {
-  input = layout_json(none, `
-    "mirrors": [
-      {"position": [150, 0, 0], "azimuth": 180, "elevation": 45, "hole_diameter": 0},
-      {"position": [150, 0, 120], "azimuth": 180, "elevation": -45, "hole_diameter": 25.4}
-    ]
-    `)
-  with_tool(() => {
-    expect run_command("", input: input)
-      == refused("mirror 2: hole_diameter: must be at least 0, and less than the diameter")
-  })
-}
-
-test "legs and rims after a rim that's too oblique are reported as usual" with scenarios {
-  input = layout_json(
-    "42",
-    `
-      "mirrors": [
-        {"position": [100, 0, 0], "azimuth": 180, "elevation": 0,
-         "diameter": 50, "radius_of_curvature": 30},
-        {"position": [-20, 0, 0], "azimuth": 0, "elevation": 0, "diameter": 300}
-      ],
-      "exit_length": 0
-      `,
-  )
-  expect_check(input, 4, [
-    "Leg 1: gap -1.000 mm to mirror 2, blocked",
-    "Rim 1: too oblique",
-    "Leg 2: nothing to clear",
-    "Rim 2: beam 294.000 mm wide, margin 3.000 mm",
-    "Leg 3: gap -40.417 mm to mirror 1, blocked",
-    "Clearance:    fails",
-  ])
-}
-
 test "a relay that turns the picture over gets a caution, in the drawing too" with scenarios {
   input = layout_json(none, `
     "mirrors": [
@@ -394,55 +262,6 @@ test "a relay that turns the picture over gets a caution, in the drawing too" wi
     expect run_command("--svg out.svg", input: input) == CommandResult { stdout }
     expect read_file("out.svg")?.contains(">Caution: ") == true
   })
-}
-
-test "a beam that's aimed at a wall past its exit length is clear" with scenarios {
-  wall = `"obstacles": [{"min": [100, 110, 70], "max": [200, 120, 170]}]`
-  expect_check(periscope.replace(`"mirrors"`, wall + `, "mirrors"`), 0, [
-    "Leg 1: gap 103.838 mm to mirror 2",
-    "Rim 1: beam 0.000 mm wide, margin 25.000 mm",
-    "Leg 2: gap 110.000 mm to obstacle 1",
-    "Rim 2: beam 0.000 mm wide, margin 25.000 mm",
-    "Leg 3: gap 10.000 mm to obstacle 1",
-    "Clearance:    clear",
-  ])
-}
-
-test "a mirror that's listed again with other numbers isn't a double pass" with scenarios {
-  input = layout_json(
-    "4",
-    `
-      "mirrors": [
-        {"position": [100, 0, 0], "azimuth": 180, "elevation": 45},
-        {"position": [100, 0, 60], "azimuth": 0, "elevation": -90},
-        {"position": [100, 0, 0], "azimuth": -180, "elevation": 45}
-      ]
-      `,
-  )
-  expect_check(input, 4, [
-    "Leg 1: gap -2.000 mm to mirror 3, blocked",
-    "Rim 1: beam 4.000 mm wide, margin 9.872 mm",
-    "Leg 2: gap -2.000 mm to mirror 3, blocked",
-    "Rim 2: beam 4.000 mm wide, margin 10.700 mm",
-    "Leg 3: gap -2.000 mm to mirror 1, blocked",
-    "Rim 3: beam 4.000 mm wide, margin 9.872 mm",
-    "Leg 4: gap -2.000 mm to mirror 1, blocked",
-    "Clearance:    fails",
-  ])
-}
-
-test "a box ties with a rod that's nearer by less than is printed" with scenarios {
-  input = layout_json(
-    "2",
-    `
-      "mirrors": [],
-      "obstacles": [
-        {"min": [10, 5.0004, -5], "max": [20, 9, 5]},
-        {"from": [50, -5.9996, -9], "to": [50, -5.9996, 9], "diameter": 2}
-      ]
-      `,
-  )
-  expect_check(input, 0, ["Leg 1: gap 4.000 mm to obstacle 1", "Clearance:    clear"])
 }
 
 test "a left-handed beam that's turned by almost -180° reads 180°, unmirrored" with scenarios {

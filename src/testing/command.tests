@@ -6,7 +6,7 @@ import ../path
 import ../report
 
 pub const periscope: Str = embed "../../examples/periscope.json"
-pub const obstacles: Str = embed "../../examples/obstacles.json"
+pub const among_obstacles: Str = embed "../../examples/obstacles.json"
 pub const cassegrain: Str = embed "../../examples/cassegrain.json"
 
 pub const first_hit =
