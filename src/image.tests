@@ -1,6 +1,9 @@
 import vectors { vec3 }
+import server/scenarios { CommandResult, run_command }
 import ./helpers { Fold, Heading, along_x, entering, fold, is_near, mirrors_for, toward, trace_of }
+import ./main { with_tool }
 import ./path { Beam }
+import ./testing/command { first_hit, periscope }
 
 fn seen(folds: [Fold]) -> (F64, Bool) {
   image = seen_after(trace_of(folds)) else panic("aimed mirrors are hit")
@@ -71,4 +74,26 @@ test "a ray that enters above the center leaves where the rotation says" (headin
   offset = frame.across(above.leaving.position - central.leaving.position, image.viewer.forward)
   turn = space.direction_from_degrees(image.rotation.degrees())
   expect is_near(offset, image.viewer.up * turn.x + image.viewer.right * turn.y, 1e-5)
+}
+
+test "a left-handed beam that's turned by almost -180° reads 180°, unmirrored" with scenarios {
+  input = periscope.replace("[0, -1, 0]", "[0, 1, 0]").replace("90", "-179.9999")
+  stdout = """
+    {first_hit}
+    Mirror 2: hit at (150.000, 0.000, 120.000), 0.000 mm off center, incidence 45.000°
+
+    Reflections:  2
+    Direction:    (-1.000000, -0.000002, 0.000000)
+    Image up:     (0.000000, -0.000002, -1.000000)
+    Image right:  (-0.000002, 1.000000, -0.000002)
+    Viewer's up:  (0.000000, 0.000000, 1.000000)
+    Mirrored:     no
+    Rotation:     180.000° clockwise, looking along the beam
+    Astigmatism:  none
+    Focus:        at infinity
+
+    """
+  with_tool(() => {
+    expect run_command("", input: input) == CommandResult { stdout }
+  })
 }

@@ -1,10 +1,13 @@
 import random { Rng }
+import server/scenarios { CommandResult, run_command }
 import ./clearance { Setup }
 import ./helpers {
   Fold, Heading, any_direction, any_folds, between, box, fold, setup_with, trace_of,
 }
 import ./image { Rotation }
 import ./layout
+import ./main { with_tool }
+import ./testing/command { first_hit, periscope }
 
 expect fixed(each(-0.0, -0.0004, 0.0004), 3) == "0.000"
 expect fixed(-0.0006, 3) == "-0.001"
@@ -212,4 +215,26 @@ test "from any beam's JSON, the hits and the image are printed as a plain model 
   report = text(path.follow(given.beam, given.mirrors))
   printed = report.lines()
   for at, line in expected { expect line.is_printed_as(printed[at]) }
+}
+
+test "a hit off center is measured along the mirror's face" with scenarios {
+  // 3 mm to the side, and 4 mm up on a face that leans at 45°, is the square root of 9 + 32.
+  input = periscope.replace("[0, 0, 0]", "[0, 3, 4]")
+  with_tool(() => {
+    expect run_command("", input: input).stdout.lines()[0]
+      == "Mirror 1: hit at (154.000, 3.000, 4.000), 6.403 mm off center, incidence 45.000°"
+  })
+}
+
+test "a miss names the mirror, and gives no image" with scenarios {
+  (before, after, reason) = each(
+    ("[150, 0, 120]", "[180, 0, 120]", "the ray passes 5.000 mm outside its rim"),
+    ("[150, 0, 120]", "[150, 130, 120]", "the ray passes 158.848 mm outside its rim"),
+    ("-45", "45", "the ray strikes its back"),
+    ("120", "-120", "it's behind the ray, or edge on to it"),
+  )
+  with_tool(() => {
+    expect run_command("", input: periscope.replace(before, after))
+      == CommandResult { exit_code: 1, stdout: "{first_hit}\n\nStopped at mirror 2: {reason}\n" }
+  })
 }

@@ -1,8 +1,11 @@
 import random
 import vectors { vec3 }
+import server/scenarios { CommandResult, read_file, run_command }
 import ../frame
 import ../helpers { any_folds, entering, fold, is_near, mirrors_for, real_ray, text_of }
+import ../main { with_tool }
 import ../report
+import ../testing/command { among_obstacles, layout_json }
 
 test "each view is under its own title, with the top above the front and the side beside it" {
   (view, title, corner) = each(
@@ -54,4 +57,58 @@ test "a beam that's lost after a curved mirror gets no caution" {
   traced = path.follow(entering(), mirrors)
   expect traced.hits.size == 1
   expect not (report.text(traced) + draw(traced, mirrors)).contains("Caution")
+}
+
+test "a relay that turns the picture over gets a caution, in the drawing too" with scenarios {
+  input = layout_json(none, `
+    "mirrors": [
+      {"position": [200, 0, 0], "azimuth": 180, "elevation": 0, "radius_of_curvature": 200},
+      {"position": [0, 0, 0], "azimuth": 0, "elevation": 0, "radius_of_curvature": 200}
+    ]
+    `)
+  stdout = """
+    Mirror 1: hit at (200.000, 0.000, 0.000), 0.000 mm off center, incidence 0.000°
+      focal length 100.000 mm tangential, 100.000 mm sagittal, adds 0.000000 D of astigmatism
+    Mirror 2: hit at (0.000, 0.000, 0.000), 0.000 mm off center, incidence 0.000°
+      focal length 100.000 mm tangential, 100.000 mm sagittal, adds 0.000000 D of astigmatism
+
+    Reflections:  2
+    Direction:    (1.000000, 0.000000, 0.000000)
+    Image up:     (0.000000, 0.000000, 1.000000)
+    Image right:  (0.000000, -1.000000, 0.000000)
+    Viewer's up:  (0.000000, 0.000000, 1.000000)
+    Mirrored:     no
+    Rotation:     0.000° clockwise, looking along the beam
+    Caution:      this is the carried frame; curved mirrors can turn or flip the picture
+    Astigmatism:  none
+    Focus:        at infinity
+
+    """
+  with_tool(() => {
+    expect run_command("--svg out.svg", input: input) == CommandResult { stdout }
+    expect read_file("out.svg")?.contains(">Caution: ") == true
+  })
+}
+
+test "the drawing gives the report's verdict, and none after a miss" with scenarios {
+  (before, after, exit_code, verdict) = each(
+    ("170", "170", 0, "Clearance: clear"),
+    ("170", "160", 4, "Clearance: fails"),
+    ("-45", "45", 1, ""),
+  )
+  input = among_obstacles.replace(before, after)
+  with_tool(() => {
+    ran = run_command("--svg out.svg", input: input)
+    expect ran == run_command("", input: input) and Int(ran.exit_code) == exit_code
+
+    drawing = read_file("out.svg") else panic("it's saved")
+    expect drawing.split_in(ascii_set("<>"))
+        .filter(words => words.starts_with("Clearance"))
+        .join("")
+      == verdict
+    expect drawing.count(">O1<") == 3 and drawing.count(">O2<") == 3
+    expect drawing.count("class='blocked'") == if exit_code == 4 { 3 } else { 0 }
+    expect drawing.contains(">blocked, clipped or too wide<") == (exit_code != 1)
+    expect drawing.contains(".blocked \{")
+  })
 }
