@@ -3,14 +3,13 @@ import vectors { vec3 }
 import extra/space
 import server/scenarios { CommandResult, run_command }
 import ./frame
-import ./helpers {
-  any_curved_mirror, any_direction, any_folds, between, box, entering, fate_of, fold, mirrors_for,
-  real_ray, rod, setup_with, toward, trace_of,
-}
 import ./main { with_tool }
 import ./report
 import ./solid { Rod }
+import ./testing/builders { box, entering, fold, mirrors_for, rod, setup_with, toward, trace_of }
 import ./testing/command { among_obstacles, expect_check, first_hit, layout_json, periscope }
+import ./testing/generators { any_curved_mirror, any_direction, any_folds, between }
+import ./testing/real_rays { fate_of, real_ray }
 
 fn checked(traced: Trace, setup: Setup) -> Clearance {
   check(traced, setup) else panic("the beam gets through")

@@ -1,6 +1,6 @@
 import random
 import vectors { vec3 }
-import ./helpers { any_direction }
+import ./testing/generators { any_direction }
 
 fn ellipse_of(parts: [i8; 6]) -> Ellipse {
   [center, first, second] =

@@ -1,6 +1,8 @@
 import vectors { vec3 }
-import ./helpers { Fold, Heading, along_x, entering, fold, mirrors_for, real_ray, trace_of }
 import ./path { Beam }
+import ./testing/builders { Fold, along_x, entering, fold, mirrors_for, trace_of }
+import ./testing/generators { Heading }
+import ./testing/real_rays { real_ray }
 
 const root_two = 2.0.sqrt()
 

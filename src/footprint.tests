@@ -3,11 +3,12 @@ import vectors { vec3 }
 import extra/space
 import server/scenarios { run_command }
 import ./frame { Frame }
-import ./helpers { any_direction, any_folds, between, entering, fold, mirrors_for, toward }
 import ./main { with_tool }
 import ./mirror { Mirror }
 import ./path { Beam }
+import ./testing/builders { entering, fold, mirrors_for, toward }
 import ./testing/command { cassegrain, expect_check, expect_rim, layout_json }
+import ./testing/generators { any_direction, any_folds, between }
 
 fn margin_on(only: Mirror, diameter: F64) -> F64 {
   traced = path.follow(entering(), [only])

@@ -1,6 +1,7 @@
 import random
 import vectors { vec3 }
-import ./helpers { Heading, along_x, is_near, toward }
+import ./testing/builders { along_x, is_near, toward }
+import ./testing/generators { Heading }
 
 expect direction_of(vec3(0.0, -3.0, 4.0)) == vec3(0.0, -0.6, 0.8)
 expect direction_of(vec3(0.0, each(1e-320, 1e308), 0.0)) == vec3(0.0, 1.0, 0.0)

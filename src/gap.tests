@@ -2,10 +2,11 @@ import random { Rng }
 import vectors { vec3 }
 import extra/space
 import ./frame { Direction, Frame, Vector }
-import ./helpers { any_direction, any_folds, between, box, fold, rod, toward, trace_of }
 import ./mirror { Mirror }
 import ./path { Beam }
 import ./solid { Rod }
+import ./testing/builders { box, fold, rod, toward, trace_of }
+import ./testing/generators { any_direction, any_folds, between }
 
 // Runs along x from the origin.
 fn straight(diameter: F64, length: F64) -> Leg { leg.follow(trace_of([]), diameter, length)[0] }

@@ -1,9 +1,10 @@
 import vectors { vec3 }
 import server/scenarios { CommandResult, run_command }
-import ./helpers { Fold, Heading, along_x, entering, fold, is_near, mirrors_for, toward, trace_of }
 import ./main { with_tool }
 import ./path { Beam }
+import ./testing/builders { Fold, along_x, entering, fold, is_near, mirrors_for, toward, trace_of }
 import ./testing/command { first_hit, periscope }
+import ./testing/generators { Heading }
 
 fn seen(folds: [Fold]) -> (F64, Bool) {
   image = seen_after(trace_of(folds)) else panic("aimed mirrors are hit")

@@ -1,6 +1,6 @@
 import server/scenarios { run_command }
-import ./helpers { box, entering, is_near, rod, setup_with }
 import ./main { with_tool }
+import ./testing/builders { box, entering, is_near, rod, setup_with }
 import ./testing/command { layout_json, refused }
 
 const sample = `

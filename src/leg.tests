@@ -1,8 +1,10 @@
 import random
 import vectors { vec3 }
 import server/scenarios
-import ./helpers { any_folds, entering, fold, is_near, mirrors_for, real_ray, trace_of }
+import ./testing/builders { entering, fold, is_near, mirrors_for, trace_of }
 import ./testing/command { expect_check, layout_json }
+import ./testing/generators { any_folds }
+import ./testing/real_rays { real_ray }
 
 test "flat mirrors keep the beam's diameter, on legs that run from hit to hit" {
   diameter = each(0.0, 10.0, 1e9)

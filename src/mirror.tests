@@ -1,5 +1,6 @@
 import random { Rng }
-import ./helpers { Heading, any_direction, between, is_near, toward }
+import ./testing/builders { is_near, toward }
+import ./testing/generators { Heading, any_direction, between }
 
 // Stands at the origin, and faces up.
 fn dish(curvature: F64, diameter: F64 = 12.0) -> Mirror {

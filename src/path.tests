@@ -1,5 +1,6 @@
 import vectors { vec3 }
-import ./helpers { Fold, Heading, entering, fold, is_near, mirrors_for, trace_of, up_and_over }
+import ./testing/builders { Fold, entering, is_near, mirrors_for, trace_of, up_and_over }
+import ./testing/generators { Heading }
 
 test "with no mirrors, the beam leaves as it entered" {
   traced = follow(entering(), [])

@@ -1,9 +1,11 @@
 import random { Rng }
 import vectors { vec3 }
 import server/scenarios
-import ./helpers { Fate, any_curved_mirror, entering, fate_of, real_ray, toward }
 import ./mirror { Mirror }
+import ./testing/builders { entering, toward }
 import ./testing/command { expect_rim }
+import ./testing/generators { any_curved_mirror }
+import ./testing/real_rays { Fate, fate_of, real_ray }
 
 fn round_beam_strikes_again(only: Mirror, diameter: F64) -> Bool {
   hit = path.follow(entering(), [only]).hits[0]

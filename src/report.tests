@@ -1,13 +1,12 @@
 import random { Rng }
 import server/scenarios { CommandResult, run_command }
 import ./clearance { Setup }
-import ./helpers {
-  Fold, Heading, any_direction, any_folds, between, box, fold, setup_with, trace_of,
-}
 import ./image { Rotation }
 import ./layout
 import ./main { with_tool }
+import ./testing/builders { Fold, box, fold, setup_with, trace_of }
 import ./testing/command { first_hit, periscope }
+import ./testing/generators { Heading, any_direction, any_folds, between }
 
 expect fixed(each(-0.0, -0.0004, 0.0004), 3) == "0.000"
 expect fixed(-0.0006, 3) == "-0.001"

@@ -1,6 +1,7 @@
 import random
 import vectors { vec3 }
-import ./helpers { any_direction, between, box, rod, toward }
+import ./testing/builders { box, rod, toward }
+import ./testing/generators { any_direction, between }
 
 test "a box is measured from a face, an edge or a corner, and is solid" {
   (point, distance) = each(

@@ -1,5 +1,6 @@
 import vectors { vec2, vec3 }
-import ../helpers { is_drawn_at, shapes_in, up_and_over }
+import ../testing/builders { up_and_over }
+import ../testing/svg_readers { is_drawn_at, shapes_in }
 import ./scene { scene_of }
 import ./views { drawn }
 

@@ -1,4 +1,5 @@
-import ../helpers { shapes_in, up_and_over }
+import ../testing/builders { up_and_over }
+import ../testing/svg_readers { shapes_in }
 import ./views { drawn }
 
 expect [0.00073, 1.0, 19.9, 20.0, 999.0].map(round_length) == [0.0005, 1.0, 10.0, 20.0, 500.0]

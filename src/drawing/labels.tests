@@ -1,5 +1,7 @@
 import random
-import ../helpers { between, box, fold, mirrors_for, rod, setup_with, shapes_in, up_and_over }
+import ../testing/builders { box, fold, mirrors_for, rod, setup_with, up_and_over }
+import ../testing/generators { between }
+import ../testing/svg_readers { shapes_in }
 import ./scene { is_on_panel, scene_of }
 import ./views { drawn, shown }
 

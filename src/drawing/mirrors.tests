@@ -1,6 +1,8 @@
 import random
 import vectors { vec3 }
-import ../helpers { any_direction, bowl, is_drawn_at, loops_in, shapes_in, toward }
+import ../testing/builders { bowl, toward }
+import ../testing/generators { any_direction }
+import ../testing/svg_readers { is_drawn_at, loops_in, shapes_in }
 import ./scene { is_on_panel, scene_of }
 import ./views { drawn }
 

@@ -1,9 +1,9 @@
 import random
 import vectors { vec3 }
-import ../helpers {
-  any_folds, between, box, fold, is_drawn_at, mirrors_for, rod, setup_with, shapes_in, up_and_over,
-}
 import ../mirror { Mirror }
+import ../testing/builders { box, fold, mirrors_for, rod, setup_with, up_and_over }
+import ../testing/generators { any_folds, between }
+import ../testing/svg_readers { is_drawn_at, shapes_in }
 import ./scene { is_on_panel, scene_of }
 import ./views { shown }
 

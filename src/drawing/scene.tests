@@ -1,5 +1,6 @@
 import ../clearance { Setup }
-import ../helpers { Fold, Heading, bowl, box, entering, mirrors_for, setup_with, up_and_over }
+import ../testing/builders { Fold, bowl, box, entering, mirrors_for, setup_with, up_and_over }
+import ../testing/generators { Heading }
 
 pub fn scene_of(mirrors: [Mirror], setup: Setup? = none) -> Scene {
   traced = path.follow(entering(), mirrors)

@@ -2,10 +2,13 @@ import random
 import vectors { vec3 }
 import server/scenarios { CommandResult, read_file, run_command }
 import ../frame
-import ../helpers { any_folds, entering, fold, is_near, mirrors_for, real_ray, text_of }
 import ../main { with_tool }
 import ../report
+import ../testing/builders { entering, fold, is_near, mirrors_for }
 import ../testing/command { among_obstacles, layout_json }
+import ../testing/generators { any_folds }
+import ../testing/real_rays { real_ray }
+import ../testing/svg_readers { text_of }
 
 test "each view is under its own title, with the top above the front and the side beside it" {
   (view, title, corner) = each(

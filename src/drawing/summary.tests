@@ -1,8 +1,8 @@
-import ../helpers {
-  Fold, Heading, along_x, entering, fold, mirrors_for, setup_with, shapes_in, text_of, trace_of,
-}
 import ../frame { Frame }
 import ../path { Beam }
+import ../testing/builders { Fold, along_x, entering, fold, mirrors_for, setup_with, trace_of }
+import ../testing/generators { Heading }
+import ../testing/svg_readers { shapes_in, text_of }
 
 fn drawn(traced: Trace) -> Text { text_of(draw(traced)) }
 

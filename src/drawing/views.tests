@@ -1,7 +1,9 @@
 import random
 import vectors { vec3 }
-import ../helpers { any_direction, between, bowl, rod, setup_with, shapes_in, text_of, up_and_over }
 import ../mirror { Mirror }
+import ../testing/builders { bowl, rod, setup_with, up_and_over }
+import ../testing/generators { any_direction, between }
+import ../testing/svg_readers { shapes_in, text_of }
 import ./scene { is_on_panel, panel_size, scene_of }
 
 pub fn shown(scene: Scene, view: View) -> Text { text_of(draw(scene, view)) }
