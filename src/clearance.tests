@@ -6,7 +6,9 @@ import ./frame
 import ./main { with_tool }
 import ./report
 import ./solid { Rod }
-import ./testing/builders { box, entering, fold, mirrors_for, rod, setup_with, toward, trace_of }
+import ./testing/builders {
+  box, entering, fold, mirrors_for, rod, setup_with, toward, trace_of, up_and_over,
+}
 import ./testing/command { among_obstacles, expect_check, first_hit, layout_json, periscope }
 import ./testing/generators { any_curved_mirror, any_direction, any_folds, between }
 import ./testing/real_rays { fate_of, real_ray }
@@ -48,7 +50,7 @@ test "a beam is too oblique within 1e-9 radians of running along the rim's plane
 }
 
 test "a trace that stopped early isn't checked" {
-  mirrors = mirrors_for([fold(0.0, 0.0, 1.0), fold(0.0, 1.0, 0.0)])
+  mirrors = up_and_over()
   expect check(path.follow(entering(), mirrors.reversed()), setup_with(1.0)) is none
 }
 

@@ -1,10 +1,8 @@
 import vectors { vec3 }
 import ./path { Beam }
-import ./testing/builders { Fold, along_x, entering, fold, mirrors_for, trace_of }
-import ./testing/generators { Heading }
+import ./testing/builders { Fold, along_x, entering, fold, mirrors_for, root_two, trace_of }
+import ./testing/generators { Heading, flat_folds }
 import ./testing/real_rays { real_ray }
-
-const root_two = 2.0.sqrt()
 
 fn lines_after(folds: [Fold]) -> Astigmatism {
   some(:lines(astigmatism)) = after(trace_of(folds)) else panic("the beam is astigmatic")
@@ -16,7 +14,7 @@ fn is_about(value: F64?, expected: F64) -> Bool {
 }
 
 test "flat mirrors leave the beam collimated" (headings: List<Heading>) {
-  expect after(trace_of(headings.map(heading => Fold { to: heading.direction() }))) == :collimated
+  expect after(trace_of(flat_folds(headings))) == :collimated
 }
 
 test "a mirror that's hit square on focuses at half its radius" {

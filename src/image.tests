@@ -4,7 +4,7 @@ import ./main { with_tool }
 import ./path { Beam }
 import ./testing/builders { Fold, along_x, entering, fold, is_near, mirrors_for, toward, trace_of }
 import ./testing/command { first_hit, periscope }
-import ./testing/generators { Heading }
+import ./testing/generators { Heading, flat_folds }
 
 fn seen(folds: [Fold]) -> (F64, Bool) {
   image = seen_after(trace_of(folds)) else panic("aimed mirrors are hit")
@@ -60,14 +60,14 @@ test "the vertical is the entering up, and not z" {
 }
 
 test "which hand the entering frame has doesn't change the image" (headings: List<Heading>) {
-  folds = headings.map(heading => Fold { to: heading.direction() })
+  folds = flat_folds(headings)
   left_handed = Frame.squared(along_x().forward, along_x().up, is_right_handed: false)
   traced = path.follow(Beam { ..entering(), frame: left_handed }, mirrors_for(folds))
   expect seen_after(traced) == seen_after(trace_of(folds))
 }
 
 test "a ray that enters above the center leaves where the rotation says" (headings: List<Heading>) {
-  folds = headings.map(heading => Fold { to: heading.direction() })
+  folds = flat_folds(headings)
   central = trace_of(folds)
   image = seen_after(central) else panic("aimed mirrors are hit")
 

@@ -1,14 +1,14 @@
 import random
 import vectors { vec3 }
 import server/scenarios
-import ./testing/builders { entering, fold, is_near, mirrors_for, trace_of }
+import ./testing/builders { entering, fold, is_near, mirrors_for, trace_of, up_and_over }
 import ./testing/command { expect_check, layout_json }
 import ./testing/generators { any_folds }
 import ./testing/real_rays { real_ray }
 
 test "flat mirrors keep the beam's diameter, on legs that run from hit to hit" {
   diameter = each(0.0, 10.0, 1e9)
-  legs = follow(trace_of([fold(0.0, 0.0, 1.0), fold(0.0, 1.0, 0.0)]), diameter, 40.0)
+  legs = follow(path.follow(entering(), up_and_over()), diameter, 40.0)
   ends = [vec3(100.0, 0.0, 0.0), vec3(100.0, 0.0, 100.0), vec3(100.0, 40.0, 100.0)]
   expect legs.size == 3
   for at, leg in legs {

@@ -1,11 +1,6 @@
 import random { Rng }
-import ./testing/builders { is_near, toward }
+import ./testing/builders { dish, is_near, toward }
 import ./testing/generators { Heading, any_direction, between }
-
-// Stands at the origin, and faces up.
-fn dish(curvature: F64, diameter: F64 = 12.0) -> Mirror {
-  Mirror { center: Vec3.zero(), facing: toward(0.0, 0.0, 1.0), diameter, curvature }
-}
 
 fn down() -> Direction { toward(0.0, 0.0, -1.0) }
 
@@ -71,12 +66,8 @@ test "a bowl's near wall hides its far one" {
   expect dish(-0.1).miss(vec3(-50.0, 0.0, -1.0), toward(1.0, 0.0, 0.0)) is none
 }
 
-fn drilled(curvature: F64, hole_diameter: F64) -> Mirror {
-  Mirror { ..dish(curvature, 20.0), hole_diameter }
-}
-
 test "a ray passes through the hole from either side, and meets the hole's rim" {
-  mirror = drilled(each(0.0, 0.1, -0.1), 4.0)
+  mirror = dish(each(0.0, 0.1, -0.1), 20.0, 4.0)
   (z, on_rim) = each((50.0, none), (-50.0, some(Miss.back)))
   forward = toward(0.0, 0.0, -z)
   expect mirror.miss(vec3(each(0.0, 1.999999999), 0.0, z), forward) == :through_hole
@@ -85,15 +76,15 @@ test "a ray passes through the hole from either side, and meets the hole's rim" 
 
 test "even the smallest hole is open, far from the origin too" {
   center = vec3(each(0.0, 1e9), 0.0, 0.0)
-  mirror = Mirror { ..drilled(0.0, each(5e-324, 1e-12, 1e-5)), center }
+  mirror = Mirror { ..dish(0.0, 20.0, each(5e-324, 1e-12, 1e-5)), center }
   expect mirror.miss(center + vec3(0.0, 0.0, 50.0), down()) == :through_hole
 }
 
 test "only where a ray first meets a bowl decides whether it passes through the hole" {
   // This line crosses the sphere at its center, and 6 mm from its axis.
   outward = toward(3.0, 0.0, 1.0)
-  expect drilled(0.1, 4.0).miss(outward * -50.0, outward) == :through_hole
-  expect drilled(0.1, 4.0).miss(outward * 50.0, toward(-3.0, 0.0, -1.0)) == :back
+  expect dish(0.1, 20.0, 4.0).miss(outward * -50.0, outward) == :through_hole
+  expect dish(0.1, 20.0, 4.0).miss(outward * 50.0, toward(-3.0, 0.0, -1.0)) == :back
 }
 
 test "a mirror isn't reached if it's behind the ray, under its start or edge on" {
@@ -199,7 +190,12 @@ test "rays from all around, and from inside a bowl, end as a plain model says" (
     curvature = if rng.below(4) == 0 { 0.0 } else { between(edit rng, 0.001, 0.1) * sign }
     center = any_direction(edit rng) * 500.0
     hole_diameter = if round < 100 { 0.0 } else { between(edit rng, 0.0, 20.0) }
-    mirror = Mirror { ..drilled(curvature, hole_diameter), center, facing: any_direction(edit rng) }
+    mirror = Mirror {
+      ..dish(curvature, 20.0, hole_diameter),
+      center,
+      facing: any_direction(edit rng),
+    }
+
     origin = center + any_direction(edit rng) * between(edit rng, 1.0, 30.0)
     aim = center + any_direction(edit rng) * between(edit rng, 0.0, 15.0) - origin
     forward = toward(aim.x, aim.y, aim.z)

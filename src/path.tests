@@ -1,6 +1,6 @@
 import vectors { vec3 }
-import ./testing/builders { Fold, entering, is_near, mirrors_for, trace_of, up_and_over }
-import ./testing/generators { Heading }
+import ./testing/builders { entering, is_near, mirrors_for, trace_of, up_and_over }
+import ./testing/generators { Heading, flat_folds }
 
 test "with no mirrors, the beam leaves as it entered" {
   traced = follow(entering(), [])
@@ -27,14 +27,14 @@ test "a mirror that's listed twice in a row isn't hit twice" {
 }
 
 test "aimed mirrors are each hit at the center" (headings: List<Heading>) {
-  folds = headings.map(heading => Fold { to: heading.direction() })
+  folds = flat_folds(headings)
   traced = trace_of(folds)
   expect traced.stop is none and traced.hits.size == mirrors_for(folds).size
   expect traced.hits.all(hit => is_near(hit.contact.point, hit.mirror.center))
 }
 
 test "a mirror that's moved aside stops the trace" (headings: List<Heading>, choice: u8) {
-  var mirrors = mirrors_for(headings.map(heading => Fold { to: heading.direction() }))
+  var mirrors = mirrors_for(flat_folds(headings))
   if mirrors.is_empty() { return }
 
   at = Int(choice) % mirrors.size

@@ -4,9 +4,9 @@ import ./clearance { Setup }
 import ./image { Rotation }
 import ./layout
 import ./main { with_tool }
-import ./testing/builders { Fold, box, fold, setup_with, trace_of }
+import ./testing/builders { Fold, box, fold, root_two, setup_with, trace_of }
 import ./testing/command { first_hit, periscope }
-import ./testing/generators { Heading, any_direction, any_folds, between }
+import ./testing/generators { Heading, any_direction, any_folds, between, flat_folds }
 
 expect fixed(each(-0.0, -0.0004, 0.0004), 3) == "0.000"
 expect fixed(-0.0006, 3) == "-0.001"
@@ -25,15 +25,13 @@ test "every rotation prints as exactly its thousandths of a degree" {
 }
 
 test "the report says mirrored just when the reflections are odd" (headings: List<Heading>) {
-  report = text(trace_of(headings.map(heading => Fold { to: heading.direction() })))
+  report = text(trace_of(flat_folds(headings)))
   reflections = report.count(": hit at ")
   expect report.contains("Reflections:  {reflections}\n")
   expect report.contains(
     if reflections % 2 == 1 { "Mirrored:     yes\n" } else { "Mirrored:     no\n" }
   )
 }
-
-const root_two = 2.0.sqrt()
 
 test "a curved mirror at an angle reports its own astigmatism, and the beam's" {
   report = text(trace_of([fold(0.0, 1.0, 0.0, 0.001)]))

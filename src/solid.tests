@@ -1,6 +1,6 @@
 import random
 import vectors { vec3 }
-import ./testing/builders { box, rod, toward }
+import ./testing/builders { box, dish, rod }
 import ./testing/generators { any_direction, between }
 
 test "a box is measured from a face, an edge or a corner, and is solid" {
@@ -26,21 +26,9 @@ test "a box or a rod may shrink to a point" {
   expect Solid.of_obstacle(speck).distance_to(vec3(3.0, 0.0, each(4.0, -4.0))) == 5.0
 }
 
-// Stands at the origin, and faces up.
-fn dish(curvature: F64, diameter: F64, hole_diameter: F64 = 0.0) -> Solid {
-  center = vec3(0.0, 0.0, 0.0)
-  Solid.of_mirror(Mirror {
-    center,
-    facing: toward(0.0, 0.0, 1.0),
-    diameter,
-    curvature,
-    hole_diameter,
-  })
-}
-
 test "a flat mirror is a disk, from either side" {
   side = each(1.0, -1.0)
-  disk = dish(each(0.0, 1e-15, -1e-15), 12.0)
+  disk = Solid.of_mirror(dish(each(0.0, 1e-15, -1e-15), 12.0))
   expect disk.distance_to(vec3(5.0, 0.0, 4.0 * side)).is_near(4.0, 1e-12)
   expect disk.distance_to(vec3(0.0, 9.0, 4.0 * side)).is_near(5.0, 1e-12)
 }
@@ -48,7 +36,8 @@ test "a flat mirror is a disk, from either side" {
 test "a hemisphere keeps its whole depth, however its curvature is rounded" {
   radius = 49.0 * 1048576.0
   expect 1.0 / radius * radius < 1.0
-  expect dish(1.0 / radius, 2.0 * radius).distance_to(vec3(0.0, 0.0, radius + 1.0)) == 1.0
+  expect Solid.of_mirror(dish(1.0 / radius, 2.0 * radius)).distance_to(vec3(0.0, 0.0, radius + 1.0))
+    == 1.0
 }
 
 // The model starts from the answer. It steps straight out from a point of the surface.
@@ -92,7 +81,7 @@ test "a mirror that's 0.002° short of a hemisphere is measured as closely" {
 
 test "a flat mirror with a hole is a ring" {
   (from_axis, height, distance) = each((0.0, 0.0, 3.0), (0.0, 4.0, 5.0), (4.0, -2.0, 2.0))
-  expect dish(0.0, 12.0, 6.0).distance_to(vec3(from_axis, 0.0, height)) == distance
+  expect Solid.of_mirror(dish(0.0, 12.0, 6.0)).distance_to(vec3(from_axis, 0.0, height)) == distance
 }
 
 test "a hole goes through a curved mirror's filling" {
@@ -100,7 +89,7 @@ test "a hole goes through a curved mirror's filling" {
   sign = each(1.0, -1.0)
   (from_axis, height, distance) =
     each((0.0, -3.0, 5.0), (1.0, 1.5, 2.0), (0.0, 6.0, 5.0), (3.5, 1.9, 0.0), (3.0, -1.0, 2.0))
-  expect dish(sign / 5.0, 8.0, 6.0)
+  expect Solid.of_mirror(dish(sign / 5.0, 8.0, 6.0))
     .distance_to(vec3(from_axis, 0.0, height * sign))
     .is_near(distance, 1e-12)
 }
@@ -111,7 +100,7 @@ test "a drilled mirror is as near as the nearest part that's left" (seed: u64) {
   radius = between(edit rng, 10.0, 30.0)
   sign = F64(rng.below(3) - 1)
   hole_radius = between(edit rng, 0.0, 10.0)
-  solid = dish(sign / radius, 20.0, 2.0 * hole_radius)
+  solid = Solid.of_mirror(dish(sign / radius, 20.0, 2.0 * hole_radius))
   rim_angle = (10.0 / radius).asin()
   hole_angle = (hole_radius / radius).asin()
   top = sign * radius * (1.0 - rim_angle.cos())

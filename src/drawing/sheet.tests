@@ -4,7 +4,7 @@ import server/scenarios { CommandResult, read_file, run_command }
 import ../frame
 import ../main { with_tool }
 import ../report
-import ../testing/builders { entering, fold, is_near, mirrors_for }
+import ../testing/builders { entering, is_near, mirrors_for, up_and_over }
 import ../testing/command { among_obstacles, layout_json }
 import ../testing/generators { any_folds }
 import ../testing/real_rays { real_ray }
@@ -16,7 +16,7 @@ test "each view is under its own title, with the top above the front and the sid
     (View.front, "Front", "10.0,400.0"),
     (View.side, "Side", "520.0,400.0"),
   )
-  mirrors = mirrors_for([fold(0.0, 0.0, 1.0), fold(0.0, 1.0, 0.0)])
+  mirrors = up_and_over()
   traced = path.follow(entering(), mirrors)
   drawing = draw(traced, mirrors)
   panel_text = drawing.split_text("<g class='view' ")
@@ -28,7 +28,7 @@ test "each view is under its own title, with the top above the front and the sid
 }
 
 test "only a sheet with a hole has the holes' style, and it shows the hole in each view" {
-  var mirrors = mirrors_for([fold(0.0, 0.0, 1.0), fold(0.0, 1.0, 0.0)])
+  var mirrors = up_and_over()
   expect not draw(path.follow(entering(), mirrors), mirrors).contains("hole")
 
   mirrors[1].hole_diameter = 10.0
@@ -55,7 +55,8 @@ test "real rays show the picture as it's given, or both outputs have a caution" 
 }
 
 test "a beam that's lost after a curved mirror gets no caution" {
-  var mirrors = mirrors_for([fold(0.0, 0.0, 1.0, 0.001), fold(0.0, 1.0, 0.0)])
+  var mirrors = up_and_over()
+  mirrors[0].curvature = 0.001
   mirrors[1].hole_diameter = 10.0
   traced = path.follow(entering(), mirrors)
   expect traced.hits.size == 1

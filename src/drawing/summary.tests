@@ -1,13 +1,13 @@
 import ../frame { Frame }
 import ../path { Beam }
-import ../testing/builders { Fold, along_x, entering, fold, mirrors_for, setup_with, trace_of }
-import ../testing/generators { Heading }
+import ../testing/builders { along_x, entering, fold, setup_with, trace_of, up_and_over }
+import ../testing/generators { Heading, flat_folds }
 import ../testing/svg_readers { shapes_in, text_of }
 
 fn drawn(traced: Trace) -> Text { text_of(draw(traced)) }
 
 test "the letter's top and arms point where the carried frame does" (headings: List<Heading>) {
-  traced = trace_of(headings.map(heading => Fold { to: heading.direction() }))
+  traced = trace_of(flat_folds(headings))
   seen = image.seen_after(traced) else panic("aimed mirrors are hit")
 
   carried = traced.leaving.frame
@@ -24,7 +24,7 @@ test "the leaving letter and arrows are drawn turned, from either hand" {
     frame: Frame.squared(along_x().forward, along_x().up, is_right_handed),
   }
 
-  quarter_turn = drawn(path.follow(start, mirrors_for([fold(0.0, 0.0, 1.0), fold(0.0, 1.0, 0.0)])))
+  quarter_turn = drawn(path.follow(start, up_and_over()))
 
   [before, after] = shapes_in(quarter_turn, "letter") else panic("there are two pictures")
   expect after == before.map(point => vec2(-point.y, point.x))
@@ -45,7 +45,7 @@ test "the summary gives the verdict in words" {
 }
 
 test "after a miss, no image is drawn" {
-  mirrors = mirrors_for([fold(0.0, 0.0, 1.0), fold(0.0, 1.0, 0.0)])
+  mirrors = up_and_over()
   stopped = drawn(path.follow(entering(), mirrors.reversed()))
   expect stopped.contains(">Stopped at mirror 1<") and stopped.count("letter") == 1
   expect not stopped.contains("rotated") and not stopped.contains("Astigmatism")

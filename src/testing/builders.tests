@@ -7,6 +7,8 @@ import ../mirror { Mirror }
 import ../path { Beam, Trace }
 import ../solid { Obstacle, Rod }
 
+pub const root_two = 2.0.sqrt()
+
 pub fn toward(x: F64, y: F64, z: F64) -> Direction {
   frame.direction_of(vec3(x, y, z)) else panic("a test's direction is zero")
 }
@@ -47,6 +49,12 @@ pub fn mirrors_for(folds: [Fold]) -> List<Mirror> {
 
 // A periscope that lifts the beam by 100 mm, and turns it to the left.
 pub fn up_and_over() -> List<Mirror> { mirrors_for([fold(0.0, 0.0, 1.0), fold(0.0, 1.0, 0.0)]) }
+
+// Stands at the origin, and faces up.
+pub fn dish(curvature: F64, diameter: F64 = 12.0, hole_diameter: F64 = 0.0) -> Mirror {
+  center = vec3(0.0, 0.0, 0.0)
+  Mirror { center, facing: toward(0.0, 0.0, 1.0), diameter, curvature, hole_diameter }
+}
 
 // It's 60 mm across and 10 mm deep, and faces back along x.
 pub fn bowl() -> Mirror {

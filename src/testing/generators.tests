@@ -10,6 +10,10 @@ pub data Heading { x: i8, y: i8, z: i8 } where x != 0 or y != 0 or z != 0
 
 pub fn Heading.direction(self) -> Direction { toward(F64(@x), F64(@y), F64(@z)) }
 
+pub fn flat_folds(headings: [Heading]) -> List<Fold> {
+  headings.map(heading => Fold { to: heading.direction() })
+}
+
 // Generated values lean toward ties, such as a ray exactly on a rim, where rounding lets a model
 // and the code differ. These two are spread evenly, and each tie has a test of its own.
 pub fn between(edit rng: Rng, low: F64, high: F64) -> F64 { low + (high - low) * rng.float() }
